@@ -1,0 +1,51 @@
+// Debounces one key. Nothing here touches the bus or the clock.
+
+must not panic
+
+// What one scan learned about one pin. The registers were read between `started` and `ended`.
+pub data Sample {
+  is_low: Bool,
+  has_edge: Bool,  // The pin may have changed since the scan before.
+  started: MonotonicTime,
+  ended: MonotonicTime,
+}
+
+// How a key's edges turned out, once its pin had kept still for the debounce time.
+pub type Outcome = pressed | released | blip
+
+// Edges that haven't been reported yet. The pin has been seen at this level ever since `since`.
+pub data Pending { is_low: Bool, since: MonotonicTime }
+
+pub data Key { is_pressed: Bool = false, pending: Pending? = none }
+
+pub data Step { key: Key, outcome: Outcome? = none }
+
+// Returns the key as it is after a sample, and what to report of it.
+pub fn Key.step(self, sample: Sample, debounce: Duration) -> Step {
+  // An edge becomes pending, and what's pending stays so until it's reported.
+  claim if sample.has_edge { result.key.pending is not none }
+  claim if @pending is not none { result.key.pending is not none or result.outcome is not none }
+
+  // The reported state changes exactly when a press or a release says so.
+  claim (result.outcome == :pressed) == (not @is_pressed and result.key.is_pressed)
+  claim (result.outcome == :released) == (@is_pressed and not result.key.is_pressed)
+
+  // A level can differ with no edge, as when a key is held down from the start.
+  was_low = @pending?.is_low else @is_pressed
+  if sample.has_edge or sample.is_low != was_low {
+    // The edge may have come at any time until the scan ended.
+    pending = Pending { is_low: sample.is_low, since: sample.ended }
+    return Step { key: Key { is_pressed: @is_pressed, pending } }
+  }
+
+  // The pin is only known to have kept still until the scan started.
+  waiting = @pending else return Step { key: self }
+  if sample.started - waiting.since < debounce { return Step { key: self } }
+  Step { key: Key { is_pressed: sample.is_low }, outcome: outcome_of(@is_pressed, sample.is_low) }
+}
+
+table outcome_of(was_pressed: Bool, is_low: Bool) -> Outcome {
+  false | true  => :pressed
+  true  | false => :released
+  _     | _     => :blip
+}

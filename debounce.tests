@@ -1,0 +1,59 @@
+type Seen = low | high | low_after_edge | high_after_edge
+
+// Runs a new key through scans that each start at the given millisecond and take `scan_time`.
+// Returns each outcome with the time of its scan. The debounce time is 20 ms.
+fn outcomes(scans: [(Int, Seen)], scan_time: Duration = 0ms) -> List<(Int, Outcome)> {
+  var key = Key {}, found = List<(Int, Outcome)>()
+  for (ms, seen) in scans {
+    started = MonotonicTime.distant_past() + ms * 1ms
+    sample = Sample {
+      is_low: seen is :low | :low_after_edge,
+      has_edge: seen is :low_after_edge | :high_after_edge,
+      started,
+      ended: started + scan_time,
+    }
+
+    step = key.step(sample, 20ms)
+    key = step.key
+    if step.outcome is some(outcome) { found.push((ms, outcome)) }
+  }
+
+  found
+}
+
+test "a press and a release are each reported once, after exactly the debounce time" {
+  expect outcomes([
+    (0, :low_after_edge),
+    (19, :low),
+    (20, :low),
+    (50, :low),
+    (60, :high_after_edge),
+    (79, :high),
+    (80, :high),
+    (200, :high),
+  ]) == [(20, :pressed), (80, :released)]
+}
+
+test "an edge starts the debounce time again, even if the level looks the same" {
+  expect outcomes([(0, :low_after_edge), (20, :low_after_edge), (39, :low), (40, :low)])
+    == [(40, :pressed)]
+}
+
+test "the time that a scan takes doesn't count toward the debounce time" {
+  expect outcomes([(0, :low_after_edge), (24, :low), (30, :low)], scan_time: 5ms)
+    == [(30, :pressed)]
+}
+
+test "a pin that comes back to where it was is a blip" {
+  expect outcomes([(0, :high_after_edge), (20, :high)]) == [(20, :blip)]
+  expect outcomes([(0, :low_after_edge), (20, :low), (30, :low_after_edge), (50, :low)])
+    == [(20, :pressed), (50, :blip)]
+}
+
+test "a key that's held from the start is pressed, though it had no edge" {
+  expect outcomes([(0, :low), (20, :low)]) == [(20, :pressed)]
+}
+
+test "one wrong reading of the level isn't a press" {
+  expect outcomes([(0, :high_after_edge), (20, :low), (40, :high), (60, :high)]) == [(60, :blip)]
+}
