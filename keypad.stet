@@ -1,0 +1,89 @@
+// Merges what's read from the expander into the state of all its keys.
+
+must not panic
+
+import ./debounce { Key, Outcome, Sample, Step }
+
+pub const pin_count = 16
+
+pub type Pin = Int where 0 <= it < pin_count
+
+// A blip says that a pin moved, or may have, and came to rest where it was before. That's noise, or
+// a tap or a lift that was too short to be confirmed.
+pub type Event = pressed(Pin) | released(Pin) | blip(Pin)
+
+pub fn Event.pin(self) -> Pin {
+  match self {
+    :pressed(pin) | :released(pin) | :blip(pin) => pin
+  }
+}
+
+// The two registers, as they were read between `started` and `ended`. Bit n is for pin n.
+pub data Reading { levels: u16, edges: u16, started: MonotonicTime, ended: MonotonicTime }
+
+pub fn Reading.sample(self, pin: Pin) -> Sample {
+  Sample {
+    is_low: not has_pin(@levels, pin),
+    has_edge: has_pin(@edges, pin),
+    started: @started,
+    ended: @ended,
+  }
+}
+
+fn has_pin(bits: u16, pin: Pin) -> Bool { ((bits >> pin) & 1) == 1 }
+
+// A reading whose edges the expander has forgotten, so that this is the only record of them. The
+// only way to be rid of one is `Keypad.merge`.
+pub unique type Capture { pub readonly reading: Reading } must finish
+
+pub fn Capture.new(reading: Reading) -> Capture { Capture { reading } }
+
+pub type Keypad {
+  pub readonly wired: u16,
+  pub readonly debounce: Duration,
+  pub readonly keys: [Key; pin_count],
+}
+
+pub fn Keypad.new(wired: u16, debounce: Duration) -> Keypad {
+  Keypad { wired, debounce, keys: [Key {}; pin_count] }
+}
+
+// What a reading does to one key. A pin with no key is ignored.
+pub fn Keypad.step(self, pin: Pin, reading: Reading) -> Step {
+  key = @keys[pin]
+  if has_pin(@wired, pin) { key.step(reading.sample(pin), @debounce) } else { Step { key } }
+}
+
+// An event, and when its pin came to rest.
+data Settled { event: Event, since: MonotonicTime }
+
+// Returns the events of the keys that have now settled, in the order in which they came to rest.
+pub fn Keypad.merge(edit self, take capture: Capture) -> List<Event> {
+  Capture { reading } = take capture
+  var settled = List<Settled>()
+  for pin in 0..pin_count {
+    step = @step(pin, reading)
+    if step.outcome is some(outcome) and @keys[pin].pending is some(pending) {
+      settled.push(Settled { event: event_of(outcome, pin), since: pending.since })
+    }
+
+    @keys[pin] = step.key
+  }
+
+  // A late scan can settle several keys at once, and mustn't swap the digits of a code.
+  settled.sort_by(each => each.since)
+  settled.map(each => each.event)
+}
+
+fn event_of(outcome: Outcome, pin: Pin) -> Event {
+  match outcome {
+    :pressed => :pressed(pin)
+    :released => :released(pin)
+    :blip => :blip(pin)
+  }
+}
+
+// When the pin that has been pending longest came to rest, or none if every key has settled.
+pub fn Keypad.oldest_pending(self) -> MonotonicTime? {
+  @keys.filter_map(key => key.pending?.since).min()
+}
