@@ -1,0 +1,155 @@
+// A fake expander for testing keypad logic. Say `with keyscan` after a test's title, and script it
+// through the port's name, as in `Expander.tap(3, after: 10ms, hold: 80ms, bounces: 2)`.
+//
+// It runs on the test's simulated clock, which rounds each wait up to a whole millisecond, and
+// adds about 2 ms to each call unless the test begins with `sim.set_max_delay(0ms)`. Each `after`
+// counts from the call that it's given to.
+
+import tasks
+
+with Expander = replaceable(FakeExpander.new())
+
+pub type Level = low | high
+
+// A time that can't be negative.
+pub type Span = Duration where it >= 0s
+
+data Change { at: MonotonicTime, pin: Pin, level: Level }
+
+pub type FakeExpander {
+  // How long the contact stays open, and then closed, in each bounce.
+  pub bounce_time: Span = 1ms,
+
+  // How long a register takes to read or write. It's accessed at the end of that time.
+  pub transfer_time: Span = 0s,
+
+  levels: u16 = 0xffff,
+  capture: u16 = 0,
+  interrupt_mask: u16 = 0,
+  has_interrupt: Bool = false,  // The host has noticed an interrupt, and not yet waited for it.
+  interrupts_to_miss: Size = 0,
+
+  // The changes that are still to come, with the next one last.
+  script: List<Change> = [],
+}
+
+// Every key starts open.
+pub fn FakeExpander.new() -> FakeExpander { FakeExpander {} }
+
+// Closes a key. With each bounce, it then opens and closes once more.
+pub fn FakeExpander.press(edit self, pin: Pin, after: Span = 0s, bounces: Size = 0) {
+  @move_contact(pin, :low, :high, after, bounces)
+}
+
+// Opens a key. With each bounce, it then closes and opens once more.
+pub fn FakeExpander.release(edit self, pin: Pin, after: Span = 0s, bounces: Size = 0) {
+  @move_contact(pin, :high, :low, after, bounces)
+}
+
+// Presses a key and releases it. `hold` is how long it stays closed once it has stopped bouncing.
+pub fn FakeExpander.tap(
+  edit self,
+  pin: Pin,
+  after: Span = 0s,
+  hold: Span = 80ms,
+  bounces: Size = 0,
+) {
+  @press(pin, after, bounces)
+  @release(pin, after + @bounce_time * 2 * bounces + hold, bounces)
+}
+
+// The host misses the next `count` interrupts. The line stays asserted until the capture is read,
+// so the edges that follow a missed interrupt raise no other.
+pub fn FakeExpander.miss_interrupts(edit self, count: Size = 1) {
+  @catch_up()
+  @interrupts_to_miss = count
+}
+
+fn FakeExpander.move_contact(
+  edit self,
+  pin: Pin,
+  to: Level,
+  from: Level,
+  after: Span,
+  bounces: Size,
+) {
+  start = Clock.monotonic() + after
+  for step in 0..=2 * bounces {
+    level = if step % 2 == 0 { to } else { from }
+    change = Change { at: start + @bounce_time * step, pin, level }
+
+    // Changes at the same moment happen in the order in which they were scripted.
+    @script.insert(@script.partition_point(other => other.at > change.at), change)
+  }
+}
+
+// Plays the script up to the present.
+fn FakeExpander.catch_up(edit self) {
+  now = Clock.monotonic()
+  while @script.last() is some(change) and change.at <= now {
+    @set_level(change.pin, change.level)
+    _ = @script.pop()
+  }
+}
+
+fn FakeExpander.set_level(edit self, pin: Pin, level: Level) {
+  bit = u16(1 << pin)
+  levels = if level is :high { @levels | bit } else { @levels & ~bit }
+  was_asserted = @is_asserted()
+  @capture |= levels ^ @levels
+  @levels = levels
+  if @is_asserted() and not was_asserted { @raise_interrupt() }
+}
+
+fn FakeExpander.is_asserted(self) -> Bool { (@capture & @interrupt_mask) != 0 }
+
+fn FakeExpander.raise_interrupt(edit self) {
+  if @interrupts_to_miss > 0 { @interrupts_to_miss -= 1 } else { @has_interrupt = true }
+}
+
+// Lets time pass. Returns false if the task was canceled or reached its deadline first.
+fn FakeExpander.pass_time(edit self, time: Duration) -> Bool {
+  if tasks.sleep(time) is not :woke { return false }
+  @catch_up()
+  true
+}
+
+pub FakeExpander is Expander {
+  fn read_levels(edit self) -> Expander.read_levels {
+    if not @pass_time(@transfer_time) { return :canceled }
+    :value(@levels)
+  }
+
+  fn read_capture(edit self) -> Expander.read_capture {
+    if not @pass_time(@transfer_time) { return :canceled }
+    :value(replace(edit @capture, 0))
+  }
+
+  fn write_interrupt_mask(edit self, pins: u16) -> Expander.write_interrupt_mask {
+    if not @pass_time(@transfer_time) { return :canceled }
+    @interrupt_mask = pins
+    :done
+  }
+
+  fn wait_for_interrupt(edit self, limit: Duration) -> Expander.wait_for_interrupt {
+    deadline = Clock.monotonic() + limit
+    @catch_up()
+    while not replace(edit @has_interrupt, false) {
+      now = Clock.monotonic()
+      if now >= deadline { return :no_interrupt }
+      wake = min(deadline, @script.last()?.at else deadline)
+      if not @pass_time(wake - now) { return :canceled }
+    }
+
+    :interrupt
+  }
+}
+
+// Polls until `time` has passed, and returns the events. The last poll is allowed to finish, so
+// this can take up to a poll interval and a debounce time longer.
+pub fn poll_for(edit scanner: Scanner, time: Span) -> List<Event> fails ScanError {
+  end = Clock.monotonic() + time
+  var events = List<Event>()
+  while Clock.monotonic() < end { scanner.poll(event => events.push(event)) }
+  events
+}

@@ -1,0 +1,163 @@
+import sim
+import tasks
+
+with keyscan
+
+// The simulator normally adds about 2 ms to each call of a fake, which would blur an exact time.
+fn use_exact_times() { sim.set_max_delay(0ms) }
+
+fn Scanner.scan_after(edit self, time: Duration) -> List<Event> {
+  _ = tasks.sleep(time)
+  @scan()
+}
+
+test "the fake latches a change until the capture is read" {
+  use_exact_times()
+  Expander.tap(2, after: 1ms, hold: 1ms)
+  Expander.press(5, after: 1ms)
+  expect Expander.read_capture() == :value(0)
+  _ = tasks.sleep(10ms)
+  expect Expander.read_levels() == :value(0xffdf)
+  expect Expander.read_capture() == :value(0b10_0100)
+  expect Expander.read_capture() == :value(0)
+}
+
+test "a press counts from the last bounce" {
+  var scanner = Scanner()
+  Expander.bounce_time = 4ms
+  Expander.press(3, bounces: 2)
+  expect scanner.scan() == []
+  expect scanner.scan_after(20ms) == [] and not scanner.is_pressed(3)
+  expect scanner.scan_after(20ms) == [:pressed(3)] and scanner.is_pressed(3)
+}
+
+test "a whole tap between two scans is a blip" {
+  var scanner = Scanner()
+  expect scanner.scan() == []
+  Expander.tap(3, hold: 5ms)
+  expect scanner.scan_after(10ms) == []
+  expect scanner.scan_after(20ms) == [:blip(3)]
+}
+
+test "the first scan enables the interrupt for the pins that have keys" {
+  var scanner = Scanner(Settings { pins: 0x0fff })
+  expect scanner.scan() == [] and scanner.scan() == []
+  expect Expander.interrupt_mask == 0x0fff and Expander.write_interrupt_mask.calls.size == 1
+}
+
+// A scanner that has had its first poll, which sets up the expander and doesn't wait.
+fn running_scanner(settings: Settings = Settings {}) -> Scanner {
+  var scanner = Scanner(settings)
+  expect scanner.poll_once() == []
+  scanner
+}
+
+fn Scanner.poll_once(edit self) -> List<Event> {
+  var events = List<Event>()
+  @poll(event => events.push(event))
+  events
+}
+
+// Polls for `time`, and returns each event with how long after the start it was reported.
+fn Scanner.timeline(edit self, time: Duration) -> List<(Duration, Event)> {
+  start = Clock.monotonic()
+  var events = List<(Duration, Event)>()
+  while Clock.monotonic() - start < time {
+    @poll(event => events.push((Clock.monotonic() - start, event)))
+  }
+
+  events
+}
+
+test "a tap is reported one debounce time after each end stops bouncing" {
+  use_exact_times()
+  var scanner = running_scanner()
+  Expander.tap(3, after: 5ms, hold: 80ms, bounces: 3)
+  expect scanner.timeline(1s) == [(31ms, :pressed(3)), (117ms, :released(3))]
+}
+
+test "missed interrupts only delay a tap, until the timer's next scan" {
+  use_exact_times()
+  var scanner = running_scanner()
+  Expander.miss_interrupts(2)
+  Expander.tap(3, after: 5ms, hold: 80ms, bounces: 3)
+  expect scanner.timeline(1s) == [(50ms, :pressed(3)), (130ms, :released(3))]
+}
+
+test "after a missed interrupt, one poll brings every key back in line" {
+  use_exact_times()
+  var scanner = running_scanner()
+  Expander.press(0)
+  expect scanner.poll_once() == [:pressed(0)]
+
+  Expander.miss_interrupts()
+  Expander.release(0, after: 1ms, bounces: 2)
+  Expander.press(7, after: 2ms, bounces: 4)
+  Expander.tap(9, after: 3ms, hold: 10ms)
+  Expander.press(15, after: 20ms)
+  expect scanner.poll_once() == [:released(0), :pressed(7), :blip(9), :pressed(15)]
+  expect Expander.wait_for_interrupt.calls.count(call => call.result is :interrupt) == 1
+}
+
+test "with no interrupts, a hold longer than the poll interval and debounce time is a press" {
+  use_exact_times()
+  var scanner = running_scanner()
+  Expander.miss_interrupts(1000)
+  Expander.tap(3, after: each(0..=60) * 1ms, hold: 51ms, bounces: each(0, 3))
+  expect poll_for(edit scanner, 1s) == [:pressed(3), :released(3)]
+}
+
+test "a hold just short of the debounce time is never a press" {
+  use_exact_times()
+  var scanner = running_scanner()
+  Expander.miss_interrupts(each(0, 1, 1000))
+  Expander.tap(3, after: each(0..=30) * 1ms, hold: 19999us)
+  expect poll_for(edit scanner, 1s) == [:blip(3)]
+}
+
+test "a key that's held from the start is pressed by the first poll" {
+  Expander.levels = 0xfffe
+  var scanner = Scanner()
+  expect scanner.poll_once() == [:pressed(0)]
+}
+
+test "a key that chatters holds up neither a poll nor another key" {
+  use_exact_times()
+  var scanner = running_scanner()
+  Expander.press(0, bounces: 1000)
+  Expander.tap(1, after: 10ms)
+  start = Clock.monotonic()
+  expect scanner.timeline(1s) == [(30ms, :pressed(1)), (110ms, :released(1))]
+  expect Clock.monotonic() - start == 1s
+}
+
+test "an idle keypad is scanned once in each poll interval" {
+  use_exact_times()
+  var scanner = running_scanner(Settings { poll_interval: 100ms })
+  expect poll_for(edit scanner, 1s) == []
+  expect Expander.read_capture.calls.size == 11
+}
+
+test "a slow handler loses no edge" {
+  var scanner = running_scanner(), events = List<Event>()
+  Expander.tap(1)
+  Expander.tap(2, after: 200ms)
+  for _ in 0..2 {
+    scanner.poll(event => {
+      events.push(event)
+      _ = tasks.sleep(3s)
+    })
+  }
+
+  expect events == [:pressed(1), :released(1), :blip(2)]
+}
+
+test "a program's own loop is told when to scan next" {
+  use_exact_times()
+  var scanner = running_scanner()
+  expect scanner.next_scan == Clock.monotonic() + 30ms
+  Expander.press(4)
+  expect scanner.scan() == []
+  expect scanner.next_scan == Clock.monotonic() + 20ms
+  expect scanner.scan_after(20ms) == [:pressed(4)]
+}
