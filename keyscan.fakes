@@ -28,6 +28,11 @@ pub type FakeExpander {
   interrupt_mask: u16 = 0,
   has_interrupt: Bool = false,  // The host has noticed an interrupt, and not yet waited for it.
   interrupts_to_miss: Size = 0,
+  transfers_to_fail: Size = 0,
+  captures_to_lose: Size = 0,
+
+  // The changes to make as soon as the levels have next been read.
+  between_reads: List<(Pin, Level)> = [],
 
   // The changes that are still to come, with the next one last.
   script: List<Change> = [],
@@ -65,6 +70,17 @@ pub fn FakeExpander.miss_interrupts(edit self, count: Size = 1) {
   @interrupts_to_miss = count
 }
 
+// Moves a pin in the middle of the next scan, after the levels are read and before the capture is.
+pub fn FakeExpander.change_between_reads(edit self, pin: Pin, level: Level) {
+  @between_reads.push((pin, level))
+}
+
+// The next `count` reads and writes fail without reaching the expander.
+pub fn FakeExpander.fail_transfers(edit self, count: Size = 1) { @transfers_to_fail = count }
+
+// The next `count` reads of the capture clear the register, and then fail.
+pub fn FakeExpander.lose_captures(edit self, count: Size = 1) { @captures_to_lose = count }
+
 fn FakeExpander.move_contact(
   edit self,
   pin: Pin,
@@ -98,13 +114,17 @@ fn FakeExpander.set_level(edit self, pin: Pin, level: Level) {
   was_asserted = @is_asserted()
   @capture |= levels ^ @levels
   @levels = levels
-  if @is_asserted() and not was_asserted { @raise_interrupt() }
+  if was_asserted or not @is_asserted() { return }
+  if not use_fault(edit @interrupts_to_miss) { @has_interrupt = true }
 }
 
 fn FakeExpander.is_asserted(self) -> Bool { (@capture & @interrupt_mask) != 0 }
 
-fn FakeExpander.raise_interrupt(edit self) {
-  if @interrupts_to_miss > 0 { @interrupts_to_miss -= 1 } else { @has_interrupt = true }
+// Uses up one of a scripted number of faults. Returns false if none was left.
+fn use_fault(edit count: Size) -> Bool {
+  if count == 0 { return false }
+  count -= 1
+  true
 }
 
 // Lets time pass. Returns false if the task was canceled or reached its deadline first.
@@ -117,16 +137,22 @@ fn FakeExpander.pass_time(edit self, time: Duration) -> Bool {
 pub FakeExpander is Expander {
   fn read_levels(edit self) -> Expander.read_levels {
     if not @pass_time(@transfer_time) { return :canceled }
-    :value(@levels)
+    if use_fault(edit @transfers_to_fail) { return :failed }
+    levels = @levels
+    for (pin, level) in replace(edit @between_reads, []) { @set_level(pin, level) }
+    :value(levels)
   }
 
   fn read_capture(edit self) -> Expander.read_capture {
     if not @pass_time(@transfer_time) { return :canceled }
-    :value(replace(edit @capture, 0))
+    if use_fault(edit @transfers_to_fail) { return :failed }
+    edges = replace(edit @capture, 0)
+    if use_fault(edit @captures_to_lose) { :failed } else { :value(edges) }
   }
 
   fn write_interrupt_mask(edit self, pins: u16) -> Expander.write_interrupt_mask {
     if not @pass_time(@transfer_time) { return :canceled }
+    if use_fault(edit @transfers_to_fail) { return :failed }
     @interrupt_mask = pins
     :done
   }

@@ -161,3 +161,115 @@ test "a program's own loop is told when to scan next" {
   expect scanner.next_scan == Clock.monotonic() + 20ms
   expect scanner.scan_after(20ms) == [:pressed(4)]
 }
+
+test "a press between a scan's two reads is reported" {
+  var scanner = running_scanner()
+  Expander.miss_interrupts(each(0, 1))
+  Expander.change_between_reads(6, :low)
+  expect poll_for(edit scanner, 200ms) == [:pressed(6)]
+}
+
+test "a release between the reads of the scan that would confirm a press stops it" {
+  var scanner = running_scanner()
+  Expander.press(6)
+  expect scanner.scan() == []
+  Expander.change_between_reads(6, :high)
+  expect scanner.scan_after(20ms) == []
+  expect poll_for(edit scanner, 200ms) == [:blip(6)]
+}
+
+test "a pulse between a scan's two reads is a blip" {
+  var scanner = running_scanner()
+  Expander.change_between_reads(6, :low)
+  Expander.change_between_reads(6, :high)
+  expect poll_for(edit scanner, 200ms) == [:blip(6)]
+}
+
+test "a failed transfer leaves the edges in the expander" {
+  var scanner = running_scanner()
+  Expander.tap(1, hold: 1ms)
+  Expander.press(2)
+  _ = tasks.sleep(5ms)
+  Expander.fail_transfers(2)
+  expect scanner.poll_once() fails :bus_failed
+  expect scanner.poll_once() fails :bus_failed
+  expect scanner.poll_once() == [:blip(1), :pressed(2)]
+}
+
+test "a lost capture counts as an edge on every key" {
+  var scanner = running_scanner(Settings { pins: 0b111 })
+  Expander.press(0)
+  expect scanner.scan() == []
+
+  // The capture that's lost is the only sign that key 0 bounced, and that key 1 was tapped.
+  Expander.release(0, after: 15ms)
+  Expander.press(0, after: 16ms)
+  Expander.tap(1, after: 15ms, hold: 1ms)
+  Expander.lose_captures()
+  expect scanner.scan_after(20ms) fails :bus_failed
+  expect scanner.scan() == []
+  expect scanner.scan_after(20ms) == [:pressed(0), :blip(1), :blip(2)]
+}
+
+test "each way in which a capture's read can go wrong is reported, and counts as an edge" {
+  (answer, error) = each(
+    (Expander.read_capture.failed, ScanError.bus_failed),
+    (Expander.read_capture.malformed, ScanError.bus_failed),
+    (Expander.read_capture.timed_out, ScanError.timed_out),
+    (Expander.read_capture.canceled, ScanError.canceled),
+  )
+
+  var scanner = running_scanner(Settings { pins: 1 })
+  Expander.read_capture.answer_next(answer)
+  expect (some(scanner.scan()) catch e {
+    expect e == error
+    none
+  }) is none
+
+  expect scanner.poll_once() == [:blip(0)]
+}
+
+test "a poll that fails keeps the events that it had reported, and what's pending" {
+  use_exact_times()
+  var scanner = running_scanner(), events = List<Event>()
+  Expander.press(1)
+  expect scanner.scan() == []
+  Expander.miss_interrupts(9)
+  Expander.has_interrupt = false
+  Expander.press(2, after: 10ms)
+  expect scanner.poll(event => {
+    events.push(event)
+    Expander.read_levels.answer_next(:failed)
+  }) fails :bus_failed
+
+  expect events == [:pressed(1)]
+  expect scanner.poll_once() == [:pressed(2)]
+}
+
+test "a dead bus is tried at the poll interval, and set up again when it's back" {
+  use_exact_times()
+  var scanner = running_scanner()
+  Expander.press(1)
+  expect scanner.poll_once() == [:pressed(1)]
+  Expander.release(1)
+  expect scanner.scan() == []
+  Expander.has_interrupt = false
+  Expander.interrupt_mask = 0
+  Expander.fail_transfers(10)
+  start = Clock.monotonic()
+  for _ in 0..10 { expect scanner.poll_once() fails :bus_failed }
+  expect Clock.monotonic() - start == 20ms + 9 * 30ms
+  expect scanner.poll_once() == [:released(1)] and Expander.interrupt_mask == 0xffff
+}
+
+test "a deadline at any point of a poll ends it, and loses no press" {
+  var scanner = running_scanner(Settings { pins: 1 }), events = List<Event>()
+  Expander.transfer_time = 2ms
+  Expander.press(0, after: 5ms)
+  expect tasks.limit_waits(each(1..60) * 1ms, () => {
+    loop { scanner.poll(event => events.push(event)) }
+  }) fails :timed_out | :canceled
+
+  events.append(poll_for(edit scanner, 200ms))
+  expect events.filter(event => event is not :blip(_)) == [:pressed(0)]
+}
