@@ -4,7 +4,7 @@ must not panic
 
 // What one scan learned about one pin. The registers were read between `started` and `ended`.
 pub data Sample {
-  is_low: Bool,
+  is_low: Bool?,   // It's none if the level couldn't be read.
   has_edge: Bool,  // The pin may have changed since the scan before.
   started: MonotonicTime,
   ended: MonotonicTime,
@@ -13,8 +13,9 @@ pub data Sample {
 // How a key's edges turned out, once its pin had kept still for the debounce time.
 pub type Outcome = pressed | released | blip
 
-// Edges that haven't been reported yet. The pin has been seen at this level ever since `since`.
-pub data Pending { is_low: Bool, since: MonotonicTime }
+// Edges that haven't been reported yet. The pin has been seen at this level ever since `since`. A
+// level that wasn't read is never guessed, since an edge between two later reads could confirm it.
+pub data Pending { is_low: Bool?, since: MonotonicTime }
 
 pub data Key { is_pressed: Bool = false, pending: Pending? = none }
 
@@ -30,18 +31,23 @@ pub fn Key.step(self, sample: Sample, debounce: Duration) -> Step {
   claim (result.outcome == :pressed) == (not @is_pressed and result.key.is_pressed)
   claim (result.outcome == :released) == (@is_pressed and not result.key.is_pressed)
 
-  // A level can differ with no edge, as when a key is held down from the start.
-  was_low = @pending?.is_low else @is_pressed
-  if sample.has_edge or sample.is_low != was_low {
+  // A level can differ with no edge, if the pin moved after the capture was read, or the key is
+  // held down from the start.
+  was_low = if @pending is some(pending) { pending.is_low } else { some(@is_pressed) }
+  if sample.has_edge or (sample.is_low is not none and sample.is_low != was_low) {
     // The edge may have come at any time until the scan ended.
-    pending = Pending { is_low: sample.is_low, since: sample.ended }
-    return Step { key: Key { is_pressed: @is_pressed, pending } }
+    restarted = Pending { is_low: sample.is_low, since: sample.ended }
+    return Step { key: Key { is_pressed: @is_pressed, pending: restarted } }
   }
 
   // The pin is only known to have kept still until the scan started.
-  waiting = @pending else return Step { key: self }
-  if sample.started - waiting.since < debounce { return Step { key: self } }
-  Step { key: Key { is_pressed: sample.is_low }, outcome: outcome_of(@is_pressed, sample.is_low) }
+  if @pending is some(pending)
+      and sample.is_low is some(is_low)
+      and sample.started - pending.since >= debounce {
+    return Step { key: Key { is_pressed: is_low }, outcome: outcome_of(@is_pressed, is_low) }
+  }
+
+  Step { key: self }
 }
 
 table outcome_of(was_pressed: Bool, is_low: Bool) -> Outcome {

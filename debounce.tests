@@ -1,4 +1,4 @@
-type Seen = low | high | low_after_edge | high_after_edge
+type Seen = low | high | low_after_edge | high_after_edge | unread | unread_after_edge
 
 // Runs a new key through scans that each start at the given millisecond and take `scan_time`.
 // Returns each outcome with the time of its scan. The debounce time is 20 ms.
@@ -7,8 +7,12 @@ fn outcomes(scans: [(Int, Seen)], scan_time: Duration = 0ms) -> List<(Int, Outco
   for (ms, seen) in scans {
     started = MonotonicTime.distant_past() + ms * 1ms
     sample = Sample {
-      is_low: seen is :low | :low_after_edge,
-      has_edge: seen is :low_after_edge | :high_after_edge,
+      is_low: if seen is :unread | :unread_after_edge {
+        none
+      } else {
+        seen is :low | :low_after_edge
+      },
+      has_edge: seen is :low_after_edge | :high_after_edge | :unread_after_edge,
       started,
       ended: started + scan_time,
     }
@@ -56,4 +60,10 @@ test "a key that's held from the start is pressed, though it had no edge" {
 
 test "one wrong reading of the level isn't a press" {
   expect outcomes([(0, :high_after_edge), (20, :low), (40, :high), (60, :high)]) == [(60, :blip)]
+}
+
+test "a scan that couldn't read the level keeps its edge, and settles nothing" {
+  expect outcomes([(0, :low_after_edge), (20, :unread), (21, :low)]) == [(21, :pressed)]
+  expect outcomes([(0, :unread_after_edge), (20, :high), (40, :high)]) == [(40, :blip)]
+  expect outcomes([(0, :unread_after_edge), (20, :low), (40, :low)]) == [(40, :pressed)]
 }

@@ -19,11 +19,12 @@ pub fn Event.pin(self) -> Pin {
 }
 
 // The two registers, as they were read between `started` and `ended`. Bit n is for pin n.
-pub data Reading { levels: u16, edges: u16, started: MonotonicTime, ended: MonotonicTime }
+// `levels` is none if it couldn't be read.
+pub data Reading { edges: u16, levels: u16?, started: MonotonicTime, ended: MonotonicTime }
 
 pub fn Reading.sample(self, pin: Pin) -> Sample {
   Sample {
-    is_low: not has_pin(@levels, pin),
+    is_low: @levels.map(levels => not has_pin(levels, pin)),
     has_edge: has_pin(@edges, pin),
     started: @started,
     ended: @ended,

@@ -31,7 +31,7 @@ pub type FakeExpander {
   transfers_to_fail: Size = 0,
   captures_to_lose: Size = 0,
 
-  // The changes to make as soon as the levels have next been read.
+  // The changes to make as soon as the capture has next been read.
   between_reads: List<(Pin, Level)> = [],
 
   // The changes that are still to come, with the next one last.
@@ -70,7 +70,7 @@ pub fn FakeExpander.miss_interrupts(edit self, count: Size = 1) {
   @interrupts_to_miss = count
 }
 
-// Moves a pin in the middle of the next scan, after the levels are read and before the capture is.
+// Moves a pin in the middle of the next scan, after the capture is read and before the levels are.
 pub fn FakeExpander.change_between_reads(edit self, pin: Pin, level: Level) {
   @between_reads.push((pin, level))
 }
@@ -138,15 +138,14 @@ pub FakeExpander is Expander {
   fn read_levels(edit self) -> Expander.read_levels {
     if not @pass_time(@transfer_time) { return :canceled }
     if use_fault(edit @transfers_to_fail) { return :failed }
-    levels = @levels
-    for (pin, level) in replace(edit @between_reads, []) { @set_level(pin, level) }
-    :value(levels)
+    :value(@levels)
   }
 
   fn read_capture(edit self) -> Expander.read_capture {
     if not @pass_time(@transfer_time) { return :canceled }
     if use_fault(edit @transfers_to_fail) { return :failed }
     edges = replace(edit @capture, 0)
+    for (pin, level) in replace(edit @between_reads, []) { @set_level(pin, level) }
     if use_fault(edit @captures_to_lose) { :failed } else { :value(edges) }
   }
 

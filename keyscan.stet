@@ -112,43 +112,50 @@ pub fn Scanner.scan(edit self) -> List<Event> fails ScanError uses Clock, Expand
 
   (capture, error) = read_registers()
   events = @keypad.merge(capture)
+
+  // After an error the levels are unknown, so no key settled and there's no event to lose here.
+  if error is some(reason) { fail reason }
+  @is_set_up = true
   if @keypad.oldest_pending() is some(since) {
     @next_scan = min(@next_scan, since + @keypad.debounce)
   }
 
-  // A lost capture has an edge on every pin, so no key settled and there's no event to lose here.
-  if error is some(reason) { fail reason }
-  @is_set_up = true
   events
 }
 
-// Fails only if the capture register wasn't touched. If that read goes wrong, it may still have
-// cleared the register, so this returns the error with a capture that has an edge on every pin.
+// Reading the capture clears it, so this can't fail. It returns any error beside the capture.
 fn read_registers() -> (Capture, ScanError?) {
   started = Clock.monotonic()
 
-  // The levels come first. A pin that changes between the two reads then has its edge in this
-  // capture, so a level that comes with no edge has held ever since the capture before.
-  levels = read_levels()
-  (edges, error) = read_capture()
-  (Capture(Reading { levels, edges, started, ended: Clock.monotonic() }), error)
+  // If this read goes wrong, it may still have cleared the register, so any pin may have moved.
+  var edges: u16 = 0xffff, levels: u16? = none, error: ScanError? = none
+  {
+    // The capture comes first. A pin that moves between the two reads then has its edge in the next
+    // capture and raises an interrupt. The other way round, a stale level would delay its key.
+    edges = read_capture()
+    levels = read_levels()
+  } catch reason {
+    error = reason
+  }
+
+  (Capture(Reading { edges, levels, started, ended: Clock.monotonic() }), error)
 }
 
-fn read_levels() -> u16 fails ScanError {
-  match Expander.read_levels() {
-    :value(levels) => levels
+fn read_capture() -> u16 fails ScanError {
+  match Expander.read_capture() {
+    :value(bits) => bits
     :failed | :malformed => fail :bus_failed
     :timed_out => fail :timed_out
     :canceled => fail :canceled
   }
 }
 
-fn read_capture() -> (u16, ScanError?) {
-  match Expander.read_capture() {
-    :value(edges) => (edges, none)
-    :failed | :malformed => (0xffff, :bus_failed)
-    :timed_out => (0xffff, :timed_out)
-    :canceled => (0xffff, :canceled)
+fn read_levels() -> u16 fails ScanError {
+  match Expander.read_levels() {
+    :value(bits) => bits
+    :failed | :malformed => fail :bus_failed
+    :timed_out => fail :timed_out
+    :canceled => fail :canceled
   }
 }
 

@@ -185,8 +185,8 @@ test "a pulse between a scan's two reads is a blip" {
   expect poll_for(edit scanner, 200ms) == [:blip(6)]
 }
 
-test "a failed transfer leaves the edges in the expander" {
-  var scanner = running_scanner()
+test "the edges that a failed transfer left in the expander are found later" {
+  var scanner = running_scanner(Settings { pins: 0b110 })
   Expander.tap(1, hold: 1ms)
   Expander.press(2)
   _ = tasks.sleep(5ms)
@@ -248,7 +248,7 @@ test "a poll that fails keeps the events that it had reported, and what's pendin
 
 test "a dead bus is tried at the poll interval, and set up again when it's back" {
   use_exact_times()
-  var scanner = running_scanner()
+  var scanner = running_scanner(Settings { pins: 0b10 })
   Expander.press(1)
   expect scanner.poll_once() == [:pressed(1)]
   Expander.release(1)
@@ -259,7 +259,7 @@ test "a dead bus is tried at the poll interval, and set up again when it's back"
   start = Clock.monotonic()
   for _ in 0..10 { expect scanner.poll_once() fails :bus_failed }
   expect Clock.monotonic() - start == 20ms + 9 * 30ms
-  expect scanner.poll_once() == [:released(1)] and Expander.interrupt_mask == 0xffff
+  expect scanner.poll_once() == [:released(1)] and Expander.interrupt_mask == 0b10
 }
 
 test "a deadline at any point of a poll ends it, and loses no press" {
@@ -272,4 +272,33 @@ test "a deadline at any point of a poll ends it, and loses no press" {
 
   events.append(poll_for(edit scanner, 200ms))
   expect events.filter(event => event is not :blip(_)) == [:pressed(0)]
+}
+
+test "an edge between a scan's reads doesn't cost its key a second debounce time" {
+  use_exact_times()
+  var scanner = running_scanner()
+  Expander.press(0)
+  Expander.change_between_reads(1, :low)
+  expect scanner.timeline(100ms) == [(20ms, :pressed(0)), (20ms, :pressed(1))]
+}
+
+test "a capture's edges are kept when the levels then can't be read" {
+  var scanner = running_scanner()
+  Expander.tap(1, hold: 1ms)
+  Expander.press(2)
+  Expander.read_levels.answer_next(:failed)
+  expect scanner.scan_after(5ms) fails :bus_failed
+  expect Expander.capture == 0
+  expect poll_for(edit scanner, 100ms) == [:blip(1), :pressed(2)]
+}
+
+test "an edge between a scan's reads can't confirm a level that was never read" {
+  var scanner = running_scanner(Settings { pins: 1 })
+  Expander.press(0)
+  expect scanner.scan() == []
+  Expander.release(0)
+  Expander.lose_captures()
+  expect scanner.scan() fails :bus_failed
+  Expander.change_between_reads(0, :low)
+  expect scanner.scan_after(20ms) == []
 }

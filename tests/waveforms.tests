@@ -1,0 +1,150 @@
+// Plays generated waveforms through the fake, and judges the events by what the pins really did.
+// These tests see only what a user of the package would.
+
+import keyscan { Event, Expander, FakeExpander, Scanner, Settings }
+import sim
+
+// With so few pins, their edges often overlap.
+type Wire = Int where 0 <= it < 3
+type Millis = Int where 0 <= it <= 70
+type Few = Int where 0 <= it <= 3
+type Fault = miss_interrupts(Few) | fail_transfers(Few) | lose_captures(Few)
+
+// Each toggle comes `wait` after the one before it, and each fault comes before one of the polls.
+data Toggle { wait: Millis, pin: Wire }
+
+data Script { toggles: List<Toggle>, debounce: Millis, poll_gap: Millis, transfer_time: Few }
+
+// A stretch of time in which a pin kept one level.
+data Stretch { pin: Wire, is_low: Bool, from: MonotonicTime, until: MonotonicTime }
+
+data Report { event: Event, at: MonotonicTime }
+
+data Run {
+  settings: Settings,
+  transfer_time: Duration,
+  stretches: List<Stretch>,
+  reports: List<Report>,
+}
+
+fn script_pins(edit fake: FakeExpander, toggles: [Toggle]) -> List<Stretch> {
+  var stretches = List.filled_by(3, pin => Stretch {
+    pin,
+    is_low: false,
+    from: MonotonicTime.distant_past(),
+    until: MonotonicTime.distant_future(),
+  })
+
+  var after = 0ms
+  for Toggle { wait, pin } in toggles {
+    after += wait * 1ms
+    at = Clock.monotonic() + after
+    previous = stretches.find_last_where(stretch => stretch.pin == pin) else panic("each has one")
+    stretches[previous].until = at
+    is_low = not stretches[previous].is_low
+    stretches.push(Stretch { pin, is_low, from: at, until: MonotonicTime.distant_future() })
+    if is_low { fake.press(pin, after) } else { fake.release(pin, after) }
+  }
+
+  stretches
+}
+
+// Polls once, and checks that if it succeeds, each pin that kept still is reported as it is.
+fn Run.poll(edit self, edit scanner: Scanner) {
+  start = Clock.monotonic()
+  scanner.poll(event => @reports.push(Report { event, at: Clock.monotonic() })) catch _ { return }
+  for stretch in @stretches {
+    if stretch.from <= start and Clock.monotonic() < stretch.until {
+      expect scanner.is_pressed(stretch.pin) == stretch.is_low
+    }
+  }
+}
+
+// Polls until the script and the faults are over and every key has had time to settle.
+fn play(script: Script, faults: [Fault], has_interrupts: Bool = true) -> Run {
+  sim.set_max_delay(0ms)
+  settings = Settings {
+    pins: 0b111,
+    debounce: script.debounce * 1ms,
+    poll_interval: (script.poll_gap + 1) * 1ms,
+  }
+
+  var fake = FakeExpander.new(), scanner = Scanner(settings)
+  fake.transfer_time = script.transfer_time * 1ms
+  if not has_interrupts { fake.miss_interrupts(1_000_000) }
+  stretches = script_pins(edit fake, script.toggles)
+  var run = Run { settings, transfer_time: fake.transfer_time, stretches, reports: [] }
+  end = Clock.monotonic() + script.toggles.sum(toggle => toggle.wait) * 1ms
+
+  for fault in faults {
+    match fault {
+      :miss_interrupts(count) => fake.miss_interrupts(count)
+      :fail_transfers(count) => fake.fail_transfers(count)
+      :lose_captures(count) => fake.lose_captures(count)
+    }
+
+    with Expander = edit fake { run.poll(edit scanner) }
+  }
+
+  fake.fail_transfers(0)
+  fake.lose_captures(0)
+  with Expander = edit fake {
+    while Clock.monotonic() <= end { run.poll(edit scanner) }
+    run.poll(edit scanner)
+  }
+
+  run
+}
+
+fn Run.expect_rules(self) {
+  // No edge is lost.
+  for stretch in @stretches {
+    if stretch.from == MonotonicTime.distant_past() { continue }
+    expect @reports.any(report => report.event.pin() == stretch.pin and report.at >= stretch.from)
+  }
+
+  var is_pressed = [false; 3]
+  for Report { event, at } in @reports {
+    pin = event.pin()
+    match event {
+      :pressed(_) => expect not replace(edit is_pressed[pin], true)
+      :released(_) => expect replace(edit is_pressed[pin], false)
+      :blip(_) => {}
+    }
+
+    // When the capture was read, one transfer ago, the pin had held the reported level for the
+    // debounce time.
+    captured = at - @transfer_time
+    expect @stretches.any(
+      stretch => stretch.pin == pin
+        and stretch.is_low == is_pressed[pin]
+        and stretch.from <= captured - @settings.debounce
+        and captured < stretch.until
+    )
+  }
+}
+
+test "the rules hold for any waveform and any faults" (script: Script, faults: List<Fault>) {
+  play(script, faults).expect_rules()
+}
+
+test "a level that holds long enough is reported in time" (script: Script, has_interrupts: Bool) {
+  run = play(script, [], has_interrupts)
+  run.expect_rules()
+
+  // The edge can just miss a scan. One more finds it, and another is under way when it's due.
+  scan_time = 2ms * script.transfer_time
+  wait = if has_interrupts { 0ms } else { run.settings.poll_interval }
+  delay = wait + run.settings.debounce + 4 * scan_time
+
+  for stretch in run.stretches {
+    deadline = stretch.from + delay
+    if stretch.from == MonotonicTime.distant_past() or stretch.until <= deadline { continue }
+    latest = run.reports.last_where(
+      report => report.event.pin() == stretch.pin
+        and report.event is not :blip(_)
+        and report.at <= deadline
+    )
+    expect (latest?.event is some(:pressed(_))) == stretch.is_low
+  }
+}
