@@ -55,14 +55,66 @@ pub fn Keypad.step(self, pin: Pin, reading: Reading) -> Step {
   if has_pin(@wired, pin) { key.step(reading.sample(pin), @debounce) } else { Step { key } }
 }
 
+pub spec fn Keypad.gives(self, event: Event, reading: Reading) -> Bool {
+  match event {
+    :pressed(pin) => @step(pin, reading).outcome == :pressed
+    :released(pin) => @step(pin, reading).outcome == :released
+    :blip(pin) => @step(pin, reading).outcome == :blip
+  }
+}
+
+// If the key was pending, it still is, or it has an event.
+pub spec fn keeps_pending(was: Key, now: Key, pin: Pin, events: [Event]) -> Bool {
+  was.pending is none
+    or now.pending is not none
+    or events.has(:pressed(pin))
+    or events.has(:released(pin))
+    or events.has(:blip(pin))
+}
+
+// The key has one press if it went down and one release if it came up, and no others.
+pub spec fn reports_change(was_pressed: Bool, is_pressed: Bool, pin: Pin, events: [Event]) -> Bool {
+  events.count(each => each == :pressed(pin)) == one_if(is_pressed and not was_pressed)
+    and events.count(each => each == :released(pin)) == one_if(was_pressed and not is_pressed)
+}
+
+spec fn one_if(condition: Bool) -> Int {
+  if condition { 1 } else { 0 }
+}
+
 // An event, and when its pin came to rest.
 data Settled { event: Event, since: MonotonicTime }
 
 // Returns the events of the keys that have now settled, in the order in which they came to rest.
 pub fn Keypad.merge(edit self, take capture: Capture) -> List<Event> {
+  // Each key takes its own step, whatever the others do.
+  claim @wired == old @wired and @debounce == old @debounce
+  claim every pin: Pin { @keys[pin] == (old self).step(pin, old capture.reading).key }
+
+  // Each outcome is reported once, and nothing else is.
+  claim every event: Event {
+    result.count(each => each == event) == one_if((old self).gives(event, old capture.reading))
+  }
+
+  claim every pin: Pin { keeps_pending(old @keys[pin], @keys[pin], pin, result) }
+  claim every pin: Pin {
+    reports_change(old @keys[pin].is_pressed, @keys[pin].is_pressed, pin, result)
+  }
+
   Capture { reading } = take capture
   var settled = List<Settled>()
   for pin in 0..pin_count {
+    invariant @wired == old @wired and @debounce == old @debounce
+    invariant every other: Pin {
+      @keys[other]
+        == if other < pin { (old self).step(other, reading).key } else { old @keys[other] }
+    }
+
+    invariant every event: Event {
+      settled.count(each => each.event == event)
+        == one_if(event.pin() < pin and (old self).gives(event, reading))
+    }
+
     step = @step(pin, reading)
     if step.outcome is some(outcome) and @keys[pin].pending is some(pending) {
       settled.push(Settled { event: event_of(outcome, pin), since: pending.since })

@@ -103,6 +103,45 @@ fn Scanner.wait_and_scan(edit self) -> List<Event> {
 // Reads the expander once, and returns the events of the keys that have settled. It's for a program
 // with an event loop of its own, which has to call it on each interrupt and at `next_scan`.
 pub fn Scanner.scan(edit self) -> List<Event> fails ScanError uses Clock, Expander {
+  // Every edge that's read is then pending for its key, even if the scan fails.
+  claim every Expander.read_capture() returned answer {
+    every pin: Pin {
+      if is_set(old @keypad.wired, pin) and may_have_edge(answer, pin) { @is_pending(pin) }
+    }
+  }
+
+  // What was pending stays so, unless this scan reports it.
+  claim if succeeds {
+    every pin: Pin {
+      keypad.keeps_pending(old @keypad.keys[pin], @keypad.keys[pin], pin, result)
+    }
+  }
+
+  // A key's state changes exactly when one event says so, so presses and releases alternate.
+  claim if succeeds {
+    every pin: Pin {
+      keypad.reports_change((old self).is_pressed(pin), @is_pressed(pin), pin, result)
+    }
+  }
+
+  // A key is never pressed by a scan that saw its pin high or moving.
+  claim if succeeds {
+    every pin: Pin {
+      if @is_pressed(pin) and not (old self).is_pressed(pin) {
+        (any Expander.read_levels() returned :value(levels) { not is_set(levels, pin) })
+          and any Expander.read_capture() returned :value(edges) { not is_set(edges, pin) }
+      }
+    }
+  }
+
+  // A failure, which returns no events, settles no key.
+  claim if fails {
+    every pin: Pin {
+      @is_pressed(pin) == (old self).is_pressed(pin)
+        and (@is_pending(pin) or not (old self).is_pending(pin))
+    }
+  }
+
   // This comes first, so that a dead bus is tried at the poll interval and not in a tight loop.
   @next_scan = Clock.monotonic() + @poll_interval
 
@@ -121,6 +160,13 @@ pub fn Scanner.scan(edit self) -> List<Event> fails ScanError uses Clock, Expand
   }
 
   events
+}
+
+spec fn Scanner.is_pending(self, pin: Pin) -> Bool { @keypad.keys[pin].pending is not none }
+spec fn is_set(bits: u16, pin: Pin) -> Bool { ((bits >> pin) & 1) == 1 }
+
+spec fn may_have_edge(answer: Expander.read_capture, pin: Pin) -> Bool {
+  if answer is :value(edges) { is_set(edges, pin) } else { true }
 }
 
 // Reading the capture clears it, so this can't fail. It returns any error beside the capture.
