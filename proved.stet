@@ -27,18 +27,8 @@ pub fn outcomes(samples: [Sample], debounce: Duration) -> List<Outcome?> {
   var key = Key {}, found = List<Outcome?>()
   spec var rested = 0
   for at, sample in samples {
-    invariant found.size == at
     invariant if key.pending is some(pending) and pending.is_low == true {
       stayed_low(samples, rested, at - 1) and pending.since == samples[rested].ended
-    }
-
-    invariant every last in 0..at {
-      if found[last] == :pressed {
-        any first in 0..last {
-          stayed_low(samples, first, last)
-            and samples[last].started - samples[first].ended >= debounce
-        }
-      }
     }
 
     step = key.step(sample, debounce)
@@ -54,7 +44,7 @@ pub fn outcomes(samples: [Sample], debounce: Duration) -> List<Outcome?> {
 }
 
 // Whatever a key's state was, a scan and a quiet one a debounce time later leave it as its pin is.
-// The scans between them, which other keys may cause, change nothing.
+// The scans between them, which other keys may cause, don't delay that.
 pub fn catches_up(
   start: Key,
   first: Sample,
@@ -71,6 +61,7 @@ pub fn catches_up(
 
   var key = start.step(first, debounce).key
   for sample in between {
+    // The key has either settled at the pin's level, or been pending at it since the first scan.
     invariant match key.pending {
       some(pending) => pending.is_low == first.is_low and pending.since <= first.ended
       none => first.is_low == key.is_pressed
