@@ -63,6 +63,20 @@ pub fn FakeExpander.tap(
   @release(pin, after + @bounce_time * 2 * bounces + hold, bounces)
 }
 
+// Taps each key in turn, as someone typing would. `gap` is how long all of them stay open between
+// two taps, and before the first. Returns how long the typing will take.
+pub fn FakeExpander.tap_each(
+  edit self,
+  pins: [Pin],
+  hold: Span = 80ms,
+  gap: Span = 80ms,
+  bounces: Size = 0,
+) -> Span {
+  period = gap + hold + @bounce_time * 4 * bounces
+  for index, pin in pins { @tap(pin, period * index + gap, hold, bounces) }
+  period * pins.size
+}
+
 // The host misses the next `count` interrupts. The line stays asserted until the capture is read,
 // so the edges that follow a missed interrupt raise no other.
 pub fn FakeExpander.miss_interrupts(edit self, count: Size = 1) {

@@ -302,3 +302,24 @@ test "an edge between a scan's reads can't confirm a level that was never read" 
   Expander.change_between_reads(0, :low)
   expect scanner.scan_after(20ms) == []
 }
+
+test "typing is reported in order, with or without interrupts" {
+  var scanner = running_scanner()
+  Expander.miss_interrupts(each(0, 3, 1000))
+  time = Expander.tap_each([9, 9, 2], bounces: 3)
+  expect poll_for(edit scanner, time + 100ms)
+    == [:pressed(9), :released(9), :pressed(9), :released(9), :pressed(2), :released(2)]
+}
+
+test "whatever the simulator does to the bus, a held key ends up pressed, once" {
+  var scanner = Scanner(Settings { pins: 1 }), events = List<Event>()
+  Expander.press(0, after: 5ms, bounces: 3)
+  simulate(() => {
+    for _ in 0..6 {
+      tasks.limit_waits(1s, () => scanner.poll(event => events.push(event))) catch _ {}
+    }
+  })
+
+  events.append(poll_for(edit scanner, 200ms))
+  expect events.filter(event => event is not :blip(_)) == [:pressed(0)]
+}
