@@ -3,9 +3,7 @@
 import keyscan { Event, Pin }
 
 // The key on each pin, from pin 0 up.
-const labels: Str = "123456789*0#"
-
-pub const wired_pins: u16 = 0x0fff
+const labels: Str = "123A456B789C*0#D"
 
 pub fn pin_of(label: u8) -> Pin? { Pin.of(try labels.find(label)) }
 
@@ -21,7 +19,7 @@ pub fn Door.handle(edit self, event: Event) -> Verdict? {
   match labels[pin] {
     '*' => @entered.clear()
     '#' => return if replace(edit @entered, []) == @code.bytes { :opened } else { :refused }
-    digit => @entered.push(digit)
+    label => @entered.push(label)
   }
 
   none

@@ -1,6 +1,6 @@
 // Tests the door against the package's fake expander, as you would your own keypad logic.
 
-import keyscan { Expander, Scanner, Settings, poll_for }
+import keyscan { Expander, Scanner, poll_for }
 
 with keyscan
 
@@ -9,7 +9,7 @@ fn keys(typed: Str) -> List<Pin> {
 }
 
 fn verdicts_within(time: Duration) -> List<Verdict> {
-  var door = Door("2580"), scanner = Scanner(Settings { pins: wired_pins })
+  var door = Door("2580"), scanner = Scanner()
   poll_for(edit scanner, time + 100ms).filter_map(event => door.handle(event))
 }
 

@@ -2,7 +2,7 @@
 //
 // Its argument is what a visitor types, such as 1111#2580#. board.stet stands in for the hardware.
 
-import keyscan { Expander, Scanner, Settings }
+import keyscan { Expander, Scanner }
 import ./board { Board }
 import ./door { Door }
 
@@ -11,7 +11,7 @@ fn main() -> u8 {
   var pins = List<keyscan.Pin>()
   for label in typed.bytes {
     pin = door.pin_of(label) else {
-      Log.line("the panel only has the keys 0 to 9, * and #")
+      Log.line("the panel only has the keys 0 to 9, A to D, * and #")
       return 2
     }
 
@@ -19,7 +19,7 @@ fn main() -> u8 {
   }
 
   var hardware = Board(pins), panel = Door("2580")
-  var scanner = Scanner(Settings { pins: door.wired_pins })
+  var scanner = Scanner()
   end = hardware.typed_by + 100ms
   with Expander = edit hardware {
     while Clock.monotonic() < end {
