@@ -17,3 +17,15 @@
 3. Each key's presses and releases alternate, starting with a press.
 4. After a missed interrupt, the next poll brings every key's reported state back in line with its pin.
 5. A key that chatters or sticks never holds up the other keys.
+
+## Other rules
+
+- Every key starts as released. One that's held from the start is pressed after the debounce time,
+  and an edge that was captured before the first scan is reported like any other.
+- A release and a blip wait for the debounce time, as a press does.
+- Keys are reported in the order in which the scanner saw them come to rest. Those that it first saw
+  at rest in the same scan are in the order of their pins.
+- After a failed read of the capture, every key that hasn't changed gets a blip.
+- After a failed scan, `poll` tries again at the next interrupt or poll interval, and first writes
+  the interrupt mask again, in case the expander lost power.
+- The debounce time can be zero but not negative, and the poll interval has to be positive.

@@ -1,3 +1,107 @@
 # keyscan
 
-A Stet package that scans and debounces the keys behind a serial I/O expander.
+A Stet package that scans up to 16 keys behind a serial I/O expander, debounces them, and reports
+presses and releases. It listens for the expander's interrupt and also polls on a timer, so a missed
+interrupt only delays an edge. It comes with a fake expander for testing your keypad logic.
+
+## Using it
+
+Add it with `stet add DIR acme/keyscan`, and write `may use Clock` under its entry in package.stet.
+If your tests use the fake, which sleeps, write `may use Clock, tasks`.
+
+```stet
+import acme/keyscan { Expander, Scanner, Settings }
+
+fn watch_keys() {
+  var scanner = Scanner(Settings { pins: 0x0fff })
+  loop {
+    scanner.poll(event => match event {
+      :pressed(pin) => Console.print("key {pin} down")
+      :released(pin) => Console.print("key {pin} up")
+      :blip(_) => {}
+    }) catch :bus_failed { Log.line("the keypad didn't answer") }
+  }
+}
+```
+
+Call that inside `with Expander = …`, with your board's provider of the port. demo/board.stet is one
+to start from, and `stet run demo/main.stet -- '1111#2580#'` runs a door panel on it.
+
+| Call | What it does |
+|-|-|
+| `poll(report)` | Waits for an interrupt or the timer, scans, and goes on for up to the debounce time if it found edges. |
+| `scan()` | Reads once and returns the events, for an event loop of your own. Call it on each interrupt and at `next_scan`. |
+| `is_pressed(pin)` | Gives a key's reported state. |
+
+`poll` and `scan` fail with `:bus_failed`, `:timed_out` or `:canceled`, and can then be called again.
+
+| Setting | Default | Meaning |
+|-|-|-|
+| `pins` | `0xffff` | Bit n is set if pin n has a key. The others are ignored. |
+| `debounce` | `20ms` | How long a pin has to keep still before it's reported. |
+| `poll_interval` | `30ms` | How long to go between scans if no interrupt comes. |
+
+A **blip** says that a pin moved, or may have, and came to rest where it was. The expander doesn't
+record how long a pin was low, so a tap that ends before it's confirmed is a blip and not a press. A
+key is sure to be pressed if it's held still for longer than `debounce`, plus `poll_interval` if its
+interrupt is missed, plus the time of four scans. That assumes that the bus works and that you keep
+polling, so hand slow work to another task.
+
+## The expander
+
+A key pulls its pin low. Bit n of each register is for pin n.
+
+| Operation | Register |
+|-|-|
+| `read_capture()` | The pins that have changed since it was last read. Reading clears it, so never retry this in a provider. |
+| `read_levels()` | The pins that are high now. |
+| `write_interrupt_mask(pins)` | The pins whose captured edges raise the interrupt. |
+| `wait_for_interrupt(limit)` | None. It waits for the interrupt line, or just sleeps on a board without one. |
+
+## Testing your keypad logic
+
+In a .tests file, `with keyscan` provides the fake. Time is simulated, so nothing really waits.
+
+```stet
+import acme/keyscan { Expander, Scanner, poll_for }
+
+test "a bouncy tap is one press, even if its interrupt is missed" with keyscan {
+  var scanner = Scanner()
+  Expander.miss_interrupts(1)
+  Expander.tap(3, after: 50ms, hold: 80ms, bounces: 4)
+  expect poll_for(edit scanner, 300ms) == [:pressed(3), :released(3)]
+}
+```
+
+| To script | Call on `Expander` |
+|-|-|
+| Keys, with bounce | `press(pin)`, `release(pin)`, `tap(pin)` and `tap_each(pins)`, each with `bounces: n` |
+| Missed interrupts | `miss_interrupts(count)` |
+| Edges between two scans | `tap(pin, hold: 2ms)`, with its interrupt missed |
+| An edge between one scan's two reads | `change_between_reads(pin, :low)` |
+| Bus faults | `fail_transfers(count)`, and `lose_captures(count)`, which clears the register and then fails |
+
+keyscan.fakes describes each, and demo/door.tests uses them on a door's logic.
+
+## What's proved
+
+- Every edge that a scan reads on a key's pin is then pending for that key, even if the scan fails,
+  and stays pending until a scan returns an event for it. If the capture's read goes wrong, that
+  counts as an edge on every key.
+- A scan returns a press or a release exactly when the key's state changes, so the two alternate.
+- A key is pressed only if an earlier scan saw its pin low, at least the debounce time before, and
+  no scan since saw it move or saw it high.
+- From any state, a scan that reads the levels and a later one a debounce time on leave a key as
+  its pin is, if the pin kept still. What the other pins do makes no difference.
+- The scanner's own code never panics.
+
+## What's only tested
+
+The proofs are about scans. These are tested on the fake, with examples and with generated
+waveforms and faults, and nothing has run on real hardware.
+
+- That `poll` scans at the right times and passes on each event, and so that one poll brings the
+  keys back in line after a missed interrupt.
+- That each key's debouncer is given your settings and its own pin's bits.
+- That the order of the register and clock reads makes what the scans saw true of the real pin.
+- How soon events come, and their order across keys.
