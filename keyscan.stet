@@ -82,13 +82,41 @@ pub fn Scanner.is_pressed(self, pin: Pin) -> Bool { @keypad.keys[pin].is_pressed
 //
 // Each event goes to `report` as soon as it's known, so a later failure loses none.
 pub fn Scanner.poll(edit self, report: fn(Event)) fails ScanError uses Clock, Expander {
+  // `report` gets every event of every scan, once and in order, even if the poll then fails.
+  claim reported(report_one.calls) == scanned(Scanner.scan.calls) except [report]
+
   first_events = @wait_and_scan()
   first_ended = Clock.monotonic()
-  for event in first_events { report(event) }
+  report_all(first_events, report)
 
   while @keypad.oldest_pending() is some(since) and since <= first_ended {
-    for event in @wait_and_scan() { report(event) }
+    invariant reported(report_one.calls) == scanned(Scanner.scan.calls)
+
+    report_all(@wait_and_scan(), report)
   }
+}
+
+fn report_all(events: [Event], report: fn(Event)) {
+  claim reported(report_one.calls) == events except [report]
+
+  for at, event in events {
+    invariant reported(report_one.calls) == events[..at]
+
+    _ = report_one(event, report)
+  }
+}
+
+// A claim can't name the calls of `report`, so they all go through here. It can list this one's
+// results, which is why the event is returned.
+fn report_one(event: Event, report: fn(Event)) -> Event {
+  report(event)
+  event
+}
+
+spec fn reported(calls: [CallOf<report_one>]) -> [Event] { calls.filter_map(call => call.result) }
+
+spec fn scanned(calls: [CallOf<Scanner.scan>]) -> [Event] {
+  calls.flat_map(call => call.result else [])
 }
 
 fn Scanner.wait_and_scan(edit self) -> List<Event> {

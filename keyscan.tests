@@ -99,6 +99,20 @@ test "after a missed interrupt, one poll brings every key back in line" {
   expect Expander.wait_for_interrupt.calls.count(call => call.result is :interrupt) == 1
 }
 
+const all_pins: List<Pin> = [0, 1, 2, 3, 4, 5, 6, 7, 8, 9, 10, 11, 12, 13, 14, 15]
+
+test "a poll passes on all sixteen events of a scan, whether that's its first scan or a later one" {
+  use_exact_times()
+  var scanner = running_scanner()
+  for pin in all_pins { Expander.press(pin) }
+  if each(false, true) {
+    expect scanner.scan() == []
+    _ = tasks.sleep(20ms)
+  }
+
+  expect scanner.poll_once() == all_pins.map(pin => Event.pressed(pin))
+}
+
 test "with no interrupts, a hold longer than the poll interval and debounce time is a press" {
   use_exact_times()
   var scanner = running_scanner()
