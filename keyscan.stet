@@ -85,12 +85,18 @@ pub fn Scanner.poll(edit self, report: fn(Event)) fails ScanError uses Clock, Ex
   // `report` gets every event of every scan, once and in order, even if the poll then fails.
   claim reported(report_one.calls) == scanned(Scanner.scan.calls) except [report]
 
+  // It fails exactly when a wait or a transfer goes wrong, and says how.
+  claim (fails :bus_failed) == has_bus_fault() except [report]
+  claim (fails :timed_out) == has_timeout() except [report]
+  claim (fails :canceled) == has_cancel() except [report]
+
   first_events = @wait_and_scan()
   first_ended = Clock.monotonic()
   report_all(first_events, report)
 
   while @keypad.oldest_pending() is some(since) and since <= first_ended {
     invariant reported(report_one.calls) == scanned(Scanner.scan.calls)
+    invariant not (has_bus_fault() or has_timeout() or has_cancel())
 
     report_all(@wait_and_scan(), report)
   }
@@ -170,6 +176,17 @@ pub fn Scanner.scan(edit self) -> List<Event> fails ScanError uses Clock, Expand
     }
   }
 
+  // It fails exactly when a transfer goes wrong, and says how.
+  claim (fails :bus_failed) == has_bus_fault()
+  claim (fails :timed_out) == has_timeout()
+  claim (fails :canceled) == has_cancel()
+
+  // The first scan, and the one after a failure, enable the keys' interrupts before they read.
+  claim @is_set_up == succeeds
+  claim before Expander.read_capture() {
+    old @is_set_up or Expander.write_interrupt_mask(old @keypad.wired) returned :done
+  }
+
   // This comes first, so that a dead bus is tried at the poll interval and not in a tight loop.
   @next_scan = Clock.monotonic() + @poll_interval
 
@@ -195,6 +212,27 @@ spec fn is_set(bits: u16, pin: Pin) -> Bool { ((bits >> pin) & 1) == 1 }
 
 spec fn may_have_edge(answer: Expander.read_capture, pin: Pin) -> Bool {
   if answer is :value(edges) { is_set(edges, pin) } else { true }
+}
+
+spec fn has_bus_fault() -> Bool {
+  Expander.read_capture returned :failed | :malformed
+    or Expander.read_levels returned :failed | :malformed
+    or Expander.write_interrupt_mask returned :failed | :malformed
+    or Expander.wait_for_interrupt returned :malformed
+}
+
+spec fn has_timeout() -> Bool {
+  Expander.read_capture returned :timed_out
+    or Expander.read_levels returned :timed_out
+    or Expander.write_interrupt_mask returned :timed_out
+    or Expander.wait_for_interrupt returned :timed_out
+}
+
+spec fn has_cancel() -> Bool {
+  Expander.read_capture returned :canceled
+    or Expander.read_levels returned :canceled
+    or Expander.write_interrupt_mask returned :canceled
+    or Expander.wait_for_interrupt returned :canceled
 }
 
 // Reading the capture clears it, so this can't fail. It returns any error beside the capture.

@@ -243,6 +243,65 @@ test "each way in which a capture's read can go wrong is reported, and counts as
   expect scanner.poll_once() == [:blip(0)]
 }
 
+// Polls once, and returns how that failed. It mustn't have reported anything.
+fn Scanner.poll_error(edit self) -> ScanError? {
+  var events = List<Event>(), error: ScanError? = none
+  @poll(event => events.push(event)) catch reason { error = reason }
+  expect events == []
+  error
+}
+
+test "each way in which the levels' read can go wrong is reported, and isn't taken for a level" {
+  (answer, error) = each(
+    (Expander.read_levels.failed, ScanError.bus_failed),
+    (Expander.read_levels.malformed, ScanError.bus_failed),
+    (Expander.read_levels.timed_out, ScanError.timed_out),
+    (Expander.read_levels.canceled, ScanError.canceled),
+  )
+
+  var scanner = running_scanner()
+  Expander.press(0)
+  expect scanner.poll_once() == [:pressed(0)]
+  Expander.read_levels.answer_next(answer)
+  expect scanner.poll_error() == error
+
+  // A guess of high would give key 0 a blip, and a guess of low would give the others one.
+  expect poll_for(edit scanner, 100ms) == [] and scanner.is_pressed(0)
+}
+
+test "each way in which the mask's write can go wrong is reported, and it's written again" {
+  (answer, error) = each(
+    (Expander.write_interrupt_mask.failed, ScanError.bus_failed),
+    (Expander.write_interrupt_mask.malformed, ScanError.bus_failed),
+    (Expander.write_interrupt_mask.timed_out, ScanError.timed_out),
+    (Expander.write_interrupt_mask.canceled, ScanError.canceled),
+  )
+
+  var scanner = Scanner(Settings { pins: 0b101 })
+  Expander.press(2)
+  Expander.write_interrupt_mask.answer_next(answer)
+  expect scanner.poll_error() == error
+  expect Expander.read_capture never called
+  expect scanner.poll_once() == [:pressed(2)] and Expander.interrupt_mask == 0b101
+}
+
+test "each way in which the wait can go wrong is reported, and loses no edge" {
+  (answer, error) = each(
+    (Expander.wait_for_interrupt.malformed, ScanError.bus_failed),
+    (Expander.wait_for_interrupt.timed_out, ScanError.timed_out),
+    (Expander.wait_for_interrupt.canceled, ScanError.canceled),
+  )
+
+  var scanner = running_scanner()
+  Expander.press(2)
+
+  // The fault is in either the poll's first wait, or the one for the debounce time.
+  if each(false, true) { Expander.wait_for_interrupt.answer_next(:interrupt) }
+  Expander.wait_for_interrupt.answer_next(answer)
+  expect scanner.poll_error() == error
+  expect scanner.poll_once() == [:pressed(2)]
+}
+
 test "a poll that fails keeps the events that it had reported, and what's pending" {
   use_exact_times()
   var scanner = running_scanner(), events = List<Event>()
@@ -282,7 +341,7 @@ test "a deadline at any point of a poll ends it, and loses no press" {
   Expander.press(0, after: 5ms)
   expect tasks.limit_waits(each(1..60) * 1ms, () => {
     loop { scanner.poll(event => events.push(event)) }
-  }) fails :timed_out | :canceled
+  }) fails :timed_out
 
   events.append(poll_for(edit scanner, 200ms))
   expect events.filter(event => event is not :blip(_)) == [:pressed(0)]
