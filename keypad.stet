@@ -138,5 +138,13 @@ fn event_of(outcome: Outcome, pin: Pin) -> Event {
 
 // When the pin that has been pending longest came to rest, or none if every key has settled.
 pub fn Keypad.oldest_pending(self) -> MonotonicTime? {
+  claim every pin: Pin {
+    if @keys[pin].pending is some(pending) { result is some(since) and since <= pending.since }
+  }
+
+  claim if result is some(since) {
+    any pin: Pin { @keys[pin].pending?.since == since }
+  }
+
   @keys.filter_map(key => key.pending?.since).min()
 }

@@ -126,6 +126,11 @@ spec fn scanned(calls: [CallOf<Scanner.scan>]) -> [Event] {
 }
 
 fn Scanner.wait_and_scan(edit self) -> List<Event> {
+  // A wait ends when the next scan is due, whether or not an interrupt comes.
+  claim before Expander.wait_for_interrupt(limit) {
+    last Clock.monotonic() returned now and limit == max(old @next_scan - now, 0s)
+  } except [Expander]
+
   match Expander.wait_for_interrupt(max(@next_scan - Clock.monotonic(), 0s)) {
     :interrupt | :no_interrupt => @scan()
     :malformed => fail ScanError.bus_failed
@@ -185,6 +190,18 @@ pub fn Scanner.scan(edit self) -> List<Event> fails ScanError uses Clock, Expand
   claim @is_set_up == succeeds
   claim before Expander.read_capture() {
     old @is_set_up or Expander.write_interrupt_mask(old @keypad.wired) returned :done
+  }
+
+  // The next scan is due within the poll interval, and as soon as any key could settle.
+  claim any Clock.monotonic() returned now { @next_scan <= now + old @poll_interval } except [
+    Expander,
+  ]
+  claim if succeeds {
+    every pin: Pin {
+      if @keypad.keys[pin].pending is some(pending) {
+        @next_scan <= pending.since + old @keypad.debounce
+      }
+    }
   }
 
   // This comes first, so that a dead bus is tried at the poll interval and not in a tight loop.

@@ -99,6 +99,17 @@ test "after a missed interrupt, one poll brings every key back in line" {
   expect Expander.wait_for_interrupt.calls.count(call => call.result is :interrupt) == 1
 }
 
+test "after a missed interrupt, one poll brings a lone key back in line, on any pin" {
+  use_exact_times()
+  pin = each(0..16)
+  var scanner = running_scanner()
+  Expander.miss_interrupts(2)
+  Expander.press(pin, after: 1ms)
+  expect scanner.timeline(1ms) == [(50ms, :pressed(pin))]
+  Expander.release(pin, after: 1ms)
+  expect scanner.timeline(1ms) == [(50ms, :released(pin))]
+}
+
 const all_pins: List<Pin> = [0, 1, 2, 3, 4, 5, 6, 7, 8, 9, 10, 11, 12, 13, 14, 15]
 
 test "a poll passes on all sixteen events of a scan, whether that's its first scan or a later one" {

@@ -1,22 +1,30 @@
 // Plays generated waveforms through the fake, and judges the events by what the pins really did.
 // These tests see only what a user of the package would.
 
-import keyscan { Event, Expander, FakeExpander, Scanner, Settings }
+import keyscan { Event, Expander, FakeExpander, Pin, Scanner, Settings }
 import sim
 
-// With so few pins, their edges often overlap.
+// With so few keys, their edges often overlap. Each script wires them to pins of its own.
 type Wire = Int where 0 <= it < 3
 type Millis = Int where 0 <= it <= 70
 type Few = Int where 0 <= it <= 3
 type Fault = miss_interrupts(Few) | fail_transfers(Few) | lose_captures(Few)
 
 // Each toggle comes `wait` after the one before it, and each fault comes before one of the polls.
-data Toggle { wait: Millis, pin: Wire }
+data Toggle { wait: Millis, wire: Wire }
 
-data Script { toggles: List<Toggle>, debounce: Millis, poll_gap: Millis, transfer_time: Few }
+data Script {
+  toggles: List<Toggle>,
+  first_pin: Pin,
+  debounce: Millis,
+  poll_gap: Millis,
+  transfer_time: Few,
+}
+
+fn Script.pin_of(self, wire: Wire) -> Pin { (@first_pin + 5 * wire) % 16 }
 
 // A stretch of time in which a pin kept one level.
-data Stretch { pin: Wire, is_low: Bool, from: MonotonicTime, until: MonotonicTime }
+data Stretch { pin: Pin, is_low: Bool, from: MonotonicTime, until: MonotonicTime }
 
 data Report { event: Event, at: MonotonicTime }
 
@@ -27,16 +35,17 @@ data Run {
   reports: List<Report>,
 }
 
-fn script_pins(edit fake: FakeExpander, toggles: [Toggle]) -> List<Stretch> {
-  var stretches = List.filled_by(3, pin => Stretch {
-    pin,
+fn script_pins(edit fake: FakeExpander, script: Script) -> List<Stretch> {
+  var stretches = List.filled_by(3, wire => Stretch {
+    pin: script.pin_of(wire),
     is_low: false,
     from: MonotonicTime.distant_past(),
     until: MonotonicTime.distant_future(),
   })
 
   var after = 0ms
-  for Toggle { wait, pin } in toggles {
+  for Toggle { wait, wire } in script.toggles {
+    pin = script.pin_of(wire)
     after += wait * 1ms
     at = Clock.monotonic() + after
     previous = stretches.find_last_where(stretch => stretch.pin == pin) else panic("each has one")
@@ -64,7 +73,7 @@ fn Run.poll(edit self, edit scanner: Scanner) {
 fn play(script: Script, faults: [Fault], has_interrupts: Bool = true) -> Run {
   sim.set_max_delay(0ms)
   settings = Settings {
-    pins: 0b111,
+    pins: u16((1 << script.pin_of(0)) | (1 << script.pin_of(1)) | (1 << script.pin_of(2))),
     debounce: script.debounce * 1ms,
     poll_interval: (script.poll_gap + 1) * 1ms,
   }
@@ -72,7 +81,7 @@ fn play(script: Script, faults: [Fault], has_interrupts: Bool = true) -> Run {
   var fake = FakeExpander.new(), scanner = Scanner(settings)
   fake.transfer_time = script.transfer_time * 1ms
   if not has_interrupts { fake.miss_interrupts(1_000_000) }
-  stretches = script_pins(edit fake, script.toggles)
+  stretches = script_pins(edit fake, script)
   var run = Run { settings, transfer_time: fake.transfer_time, stretches, reports: [] }
   end = Clock.monotonic() + script.toggles.sum(toggle => toggle.wait) * 1ms
 
@@ -103,7 +112,7 @@ fn Run.expect_rules(self) {
     expect @reports.any(report => report.event.pin() == stretch.pin and report.at >= stretch.from)
   }
 
-  var is_pressed = [false; 3]
+  var is_pressed = [false; 16]
   for Report { event, at } in @reports {
     pin = event.pin()
     match event {
