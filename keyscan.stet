@@ -231,6 +231,19 @@ spec fn may_have_edge(answer: Expander.read_capture, pin: Pin) -> Bool {
   if answer is :value(edges) { is_set(edges, pin) } else { true }
 }
 
+// The reading has the expander's answers. A capture that went wrong counts as an edge on every pin,
+// and levels that went wrong are unknown.
+spec fn is_as_answered(reading: Reading) -> Bool {
+  Expander.read_capture called
+    and (every Expander.read_capture() returned answer {
+      reading.edges == if answer is :value(edges) { edges } else { 0xffff }
+    })
+    and match reading.levels {
+      some(levels) => any Expander.read_levels() returned :value(bits) { bits == levels }
+      none => not Expander.read_levels returned :value(_)
+    }
+}
+
 spec fn has_bus_fault() -> Bool {
   Expander.read_capture returned :failed | :malformed
     or Expander.read_levels returned :failed | :malformed
@@ -254,6 +267,23 @@ spec fn has_cancel() -> Bool {
 
 // Reading the capture clears it, so this can't fail. It returns any error beside the capture.
 fn read_registers() -> (Capture, ScanError?) {
+  // It reads the clock, the capture, the levels and the clock again, in that order. So however long
+  // each transfer takes, both registers were read between the reading's two times.
+  claim before Expander.read_capture() {
+    Clock.monotonic.calls.size == 1 and Expander.read_capture never called
+  } except [Expander]
+
+  claim before Expander.read_levels() {
+    Clock.monotonic.calls.size == 1
+      and Expander.read_capture returned _
+      and Expander.read_levels never called
+  } except [Expander]
+
+  claim Clock.monotonic.calls.map(call => call.result)
+    == [some(result.0.reading.started), some(result.0.reading.ended)] except [Expander]
+
+  claim is_as_answered(result.0.reading)
+
   started = Clock.monotonic()
 
   // If this read goes wrong, it may still have cleared the register, so any pin may have moved.

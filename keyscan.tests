@@ -140,6 +140,31 @@ test "a hold just short of the debounce time is never a press" {
   expect poll_for(edit scanner, 1s) == [:blip(3)]
 }
 
+test "a slow scan that finds an edge doesn't count toward the debounce time" {
+  use_exact_times()
+  var scanner = running_scanner()
+
+  // The key closes just as this scan reads the capture, and the later scans take no time.
+  Expander.transfer_time = 5ms
+  Expander.tap(3, after: 5ms, hold: 19ms)
+  expect scanner.scan() == []
+  Expander.transfer_time = 0ms
+  expect poll_for(edit scanner, 100ms) == [:blip(3)]
+}
+
+test "a slow scan that finds a key still doesn't count toward the debounce time" {
+  use_exact_times()
+  var scanner = running_scanner()
+  Expander.press(3)
+  expect scanner.scan() == []
+
+  // The key opens after this scan has read the capture, and closes again before it reads the level.
+  Expander.transfer_time = 15ms
+  Expander.release(3, after: 16ms)
+  Expander.press(3, after: 29ms)
+  expect scanner.scan() == [] and not scanner.is_pressed(3)
+}
+
 test "a key that's held from the start is pressed by the first poll" {
   Expander.levels = 0xfffe
   var scanner = Scanner()

@@ -3,6 +3,7 @@
 
 import keyscan { Event, Expander, FakeExpander, Pin, Scanner, Settings }
 import sim
+import tasks
 
 // With so few keys, their edges often overlap. Each script wires them to pins of its own.
 type Wire = Int where 0 <= it < 3
@@ -26,14 +27,48 @@ fn Script.pin_of(self, wire: Wire) -> Pin { (@first_pin + 5 * wire) % 16 }
 // A stretch of time in which a pin kept one level.
 data Stretch { pin: Pin, is_low: Bool, from: MonotonicTime, until: MonotonicTime }
 
-data Report { event: Event, at: MonotonicTime }
+// `captured` is when the scan that gave the event read the capture.
+data Report { event: Event, at: MonotonicTime, captured: MonotonicTime }
 
-data Run {
-  settings: Settings,
-  transfer_time: Duration,
-  stretches: List<Stretch>,
-  reports: List<Report>,
+// A bus whose transfers are uneven. Before and after each, it stalls for the next of `stalls`.
+type Bus {
+  fake: FakeExpander,
+  stalls: Deque<Millis>,
+  captured: MonotonicTime = MonotonicTime.distant_past(),
 }
+
+fn Bus.stall(edit self) {
+  millis = @stalls.pop_front() else return
+  @stalls.push_back(millis)
+  _ = tasks.sleep(millis * 1ms)
+}
+
+Bus is Expander {
+  fn read_levels(edit self) -> Expander.read_levels {
+    @stall()
+    answer = with Expander = edit @fake { Expander.read_levels() }
+    @stall()
+    answer
+  }
+
+  fn read_capture(edit self) -> Expander.read_capture {
+    @stall()
+    answer = with Expander = edit @fake { Expander.read_capture() }
+    @captured = Clock.monotonic()
+    @stall()
+    answer
+  }
+
+  fn write_interrupt_mask(edit self, pins: u16) -> Expander.write_interrupt_mask {
+    with Expander = edit @fake { Expander.write_interrupt_mask(pins) }
+  }
+
+  fn wait_for_interrupt(edit self, limit: Duration) -> Expander.wait_for_interrupt {
+    with Expander = edit @fake { Expander.wait_for_interrupt(limit) }
+  }
+}
+
+data Run { settings: Settings, stretches: List<Stretch>, reports: List<Report> }
 
 fn script_pins(edit fake: FakeExpander, script: Script) -> List<Stretch> {
   var stretches = List.filled_by(3, wire => Stretch {
@@ -59,9 +94,16 @@ fn script_pins(edit fake: FakeExpander, script: Script) -> List<Stretch> {
 }
 
 // Polls once, and checks that if it succeeds, each pin that kept still is reported as it is.
-fn Run.poll(edit self, edit scanner: Scanner) {
+fn Run.poll(edit self, edit scanner: Scanner, edit bus: Bus) {
   start = Clock.monotonic()
-  scanner.poll(event => @reports.push(Report { event, at: Clock.monotonic() })) catch _ { return }
+  with Expander = edit bus {
+    scanner.poll(event => {
+      @reports.push(Report { event, at: Clock.monotonic(), captured: Expander.captured })
+    }) catch _ {
+      return
+    }
+  }
+
   for stretch in @stretches {
     if stretch.from <= start and Clock.monotonic() < stretch.until {
       expect scanner.is_pressed(stretch.pin) == stretch.is_low
@@ -70,7 +112,12 @@ fn Run.poll(edit self, edit scanner: Scanner) {
 }
 
 // Polls until the script and the faults are over and every key has had time to settle.
-fn play(script: Script, faults: [Fault], has_interrupts: Bool = true) -> Run {
+fn play(
+  script: Script,
+  faults: [Fault],
+  stalls: [Millis] = [],
+  has_interrupts: Bool = true,
+) -> Run {
   sim.set_max_delay(0ms)
   settings = Settings {
     pins: u16((1 << script.pin_of(0)) | (1 << script.pin_of(1)) | (1 << script.pin_of(2))),
@@ -82,26 +129,25 @@ fn play(script: Script, faults: [Fault], has_interrupts: Bool = true) -> Run {
   fake.transfer_time = script.transfer_time * 1ms
   if not has_interrupts { fake.miss_interrupts(1_000_000) }
   stretches = script_pins(edit fake, script)
-  var run = Run { settings, transfer_time: fake.transfer_time, stretches, reports: [] }
+  var run = Run { settings, stretches, reports: [] }
+  var bus = Bus { fake, stalls: Deque() }
+  for millis in stalls { bus.stalls.push_back(millis) }
   end = Clock.monotonic() + script.toggles.sum(toggle => toggle.wait) * 1ms
 
   for fault in faults {
     match fault {
-      :miss_interrupts(count) => fake.miss_interrupts(count)
-      :fail_transfers(count) => fake.fail_transfers(count)
-      :lose_captures(count) => fake.lose_captures(count)
+      :miss_interrupts(count) => bus.fake.miss_interrupts(count)
+      :fail_transfers(count) => bus.fake.fail_transfers(count)
+      :lose_captures(count) => bus.fake.lose_captures(count)
     }
 
-    with Expander = edit fake { run.poll(edit scanner) }
+    run.poll(edit scanner, edit bus)
   }
 
-  fake.fail_transfers(0)
-  fake.lose_captures(0)
-  with Expander = edit fake {
-    while Clock.monotonic() <= end { run.poll(edit scanner) }
-    run.poll(edit scanner)
-  }
-
+  bus.fake.fail_transfers(0)
+  bus.fake.lose_captures(0)
+  while Clock.monotonic() <= end { run.poll(edit scanner, edit bus) }
+  run.poll(edit scanner, edit bus)
   run
 }
 
@@ -113,7 +159,7 @@ fn Run.expect_rules(self) {
   }
 
   var is_pressed = [false; 16]
-  for Report { event, at } in @reports {
+  for Report { event, captured, .. } in @reports {
     pin = event.pin()
     match event {
       :pressed(_) => expect not replace(edit is_pressed[pin], true)
@@ -121,9 +167,7 @@ fn Run.expect_rules(self) {
       :blip(_) => {}
     }
 
-    // When the capture was read, one transfer ago, the pin had held the reported level for the
-    // debounce time.
-    captured = at - @transfer_time
+    // When the capture was read, the pin had held the reported level for the debounce time.
     expect @stretches.any(
       stretch => stretch.pin == pin
         and stretch.is_low == is_pressed[pin]
@@ -137,8 +181,16 @@ test "the rules hold for any waveform and any faults" (script: Script, faults: L
   play(script, faults).expect_rules()
 }
 
+test "the rules hold however uneven the transfers are" (
+  script: Script,
+  faults: List<Fault>,
+  stalls: List<Millis>,
+) {
+  play(script, faults, stalls).expect_rules()
+}
+
 test "a level that holds long enough is reported in time" (script: Script, has_interrupts: Bool) {
-  run = play(script, [], has_interrupts)
+  run = play(script, [], [], has_interrupts)
   run.expect_rules()
 
   // The edge can just miss a scan. One more finds it, and another is under way when it's due.
