@@ -4,6 +4,7 @@ pub module
 
 must not panic
 
+import ./history { held_level, is_set }
 import ./keypad { Capture, Keypad, Reading }
 
 // One of the expander's pins, from 0 to 15.
@@ -33,6 +34,9 @@ pub port Expander {
   wait_for_interrupt(limit: Duration) within forever -> interrupt | no_interrupt
 }
 
+// Reading the capture clears it, so the only read is the one that returns a Capture.
+claim never uses Expander.read_capture except [read_registers]
+
 pub type DebounceTime = Duration where it >= 0s
 pub type PollInterval = Duration where it > 0s
 
@@ -61,12 +65,33 @@ pub unique type Scanner {
   poll_interval: PollInterval,
   is_set_up: Bool = false,
 
+  // Every reading so far. Only proofs see it, and a build keeps none of them.
+  readings: ProofOnly<List<Reading>> = proof_only([]),
+
   // When to scan again if no interrupt comes first. `poll` sees to that for you.
   pub readonly next_scan: MonotonicTime = MonotonicTime.distant_past(),
 }
+  // Each key's state follows from the readings, and a pin with no key never leaves its first state.
+  claim every pin: Pin {
+    history.explains(@readings, @keypad.wired, pin, @keypad.keys[pin])
+  }
+
+  // The settings never change.
+  claim every method {
+    @keypad.wired == old @keypad.wired
+      and @keypad.debounce == old @keypad.debounce
+      and @poll_interval == old @poll_interval
+  }
 
 // Every key starts as released. The bus isn't touched until the first scan.
 pub fn Scanner.new(settings: Settings = Settings {}) -> Scanner {
+  claim result.keypad.wired == settings.pins
+    and result.keypad.debounce == settings.debounce
+    and result.poll_interval == settings.poll_interval
+
+  claim result.readings.is_empty()
+  claim every pin: Pin { not result.is_pressed(pin) and not result.is_pending(pin) }
+
   Scanner {
     keypad: Keypad(settings.pins, settings.debounce),
     poll_interval: settings.poll_interval,
@@ -173,6 +198,21 @@ pub fn Scanner.scan(edit self) -> List<Event> fails ScanError uses Clock, Expand
     }
   }
 
+  // It adds just the one reading that it makes to the history.
+  claim read_registers.calls.size <= 1
+  claim every read_registers() returned registers {
+    @readings == old @readings + [registers.0.reading]
+  }
+
+  claim read_registers called or (fails and @readings == old @readings)
+
+  // A key has an event only once its pin has kept the reported level for the debounce time.
+  claim if succeeds {
+    every event in result {
+      held_level(@readings, event.pin(), @is_pressed(event.pin()), @keypad.debounce)
+    }
+  }
+
   // A failure, which returns no events, settles no key.
   claim if fails {
     every pin: Pin {
@@ -212,6 +252,8 @@ pub fn Scanner.scan(edit self) -> List<Event> fails ScanError uses Clock, Expand
   if not was_set_up { write_interrupt_mask(@keypad.wired) }
 
   (capture, error) = read_registers()
+  proof history.add_reading(@keypad, @readings, capture.reading)
+  @readings = proof_only(@readings + [capture.reading])
   events = @keypad.merge(capture)
 
   // After an error the levels are unknown, so no key settled and there's no event to lose here.
@@ -225,7 +267,6 @@ pub fn Scanner.scan(edit self) -> List<Event> fails ScanError uses Clock, Expand
 }
 
 spec fn Scanner.is_pending(self, pin: Pin) -> Bool { @keypad.keys[pin].pending is not none }
-spec fn is_set(bits: u16, pin: Pin) -> Bool { ((bits >> pin) & 1) == 1 }
 
 spec fn may_have_edge(answer: Expander.read_capture, pin: Pin) -> Bool {
   if answer is :value(edges) { is_set(edges, pin) } else { true }

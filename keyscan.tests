@@ -140,6 +140,22 @@ test "a hold just short of the debounce time is never a press" {
   expect poll_for(edit scanner, 1s) == [:blip(3)]
 }
 
+test "the debounce time is used exactly, however short, odd or long it is" {
+  use_exact_times()
+  debounce = each(1us, 500us, 1500us, 20001us, 101ms, 2.5s, 25h)
+  var scanner = running_scanner(Settings { debounce, poll_interval: 100h })
+  Expander.tap(3, hold: debounce - 1us)
+  expect poll_for(edit scanner, 3 * debounce + 3ms) == [:blip(3)]
+
+  start = Clock.monotonic()
+  Expander.press(4)
+  expect scanner.scan() == [] and scanner.next_scan == start + debounce
+  expect scanner.poll_once() == [:pressed(4)]
+
+  // The simulated clock rounds a wait up to a whole millisecond.
+  expect debounce <= Clock.monotonic() - start < debounce + 1ms
+}
+
 test "a slow scan that finds an edge doesn't count toward the debounce time" {
   use_exact_times()
   var scanner = running_scanner()
