@@ -28,6 +28,13 @@ pub spec fn held_level(readings: [Reading], pin: Pin, is_low: Bool, time: Durati
   }
 }
 
+// The clock never went back from one reading to the next. The prover doesn't know that of a Clock.
+pub spec fn is_in_order(readings: [Reading]) -> Bool {
+  every later in 0..readings.size {
+    every earlier in 0..later { readings[earlier].ended <= readings[later].ended }
+  }
+}
+
 // A key that's pending at a level has been seen to keep it since the time that it gives.
 spec fn is_justified(key: Key, pin: Pin, readings: [Reading]) -> Bool {
   if key.pending is some(pending) and pending.is_low is some(is_low) {
@@ -39,10 +46,26 @@ spec fn is_justified(key: Key, pin: Pin, readings: [Reading]) -> Bool {
   }
 }
 
+// If a pin has kept a level since some reading, its key has either settled at that level or been
+// pending at it since then, or longer.
+spec fn is_current(key: Key, pin: Pin, readings: [Reading]) -> Bool {
+  every first in 0..readings.size {
+    every is_low: Bool {
+      if kept_level(readings, pin, is_low, first) {
+        match key.pending {
+          some(pending) => pending.is_low == is_low
+            and any at in 0..=first { pending.since == readings[at].ended }
+          none => key.is_pressed == is_low
+        }
+      }
+    }
+  }
+}
+
 // The readings account for the key's state. A pin with no key stays as it began.
 pub spec fn explains(readings: [Reading], wired: u16, pin: Pin, key: Key) -> Bool {
   if is_set(wired, pin) {
-    is_justified(key, pin, readings)
+    is_justified(key, pin, readings) and is_current(key, pin, readings)
   } else {
     not key.is_pressed and key.pending is none
   }
@@ -56,9 +79,23 @@ spec fn steps_soundly(keypad: Keypad, pin: Pin, readings: [Reading], reading: Re
       or held_level(readings + [reading], pin, step.key.is_pressed, keypad.debounce))
 }
 
+spec fn steps_promptly(keypad: Keypad, pin: Pin, readings: [Reading], reading: Reading) -> Bool {
+  key = keypad.step(pin, reading).key
+  every is_low: Bool {
+    if is_set(keypad.wired, pin)
+        and reading.levels is not none
+        and is_in_order(readings + [reading])
+        and held_level(readings + [reading], pin, is_low, keypad.debounce) {
+      key.is_pressed == is_low and key.pending is none
+    }
+  }
+}
+
 pub proof fn add_reading(keypad: Keypad, readings: [Reading], reading: Reading) {
   require every pin: Pin { explains(readings, keypad.wired, pin, keypad.keys[pin]) }
-  claim every pin: Pin { steps_soundly(keypad, pin, readings, reading) } by {
+  claim every pin: Pin {
+    steps_soundly(keypad, pin, readings, reading) and steps_promptly(keypad, pin, readings, reading)
+  } by {
     add_reading_to_key(keypad, pin, readings, reading)
   }
 }
@@ -66,4 +103,5 @@ pub proof fn add_reading(keypad: Keypad, readings: [Reading], reading: Reading) 
 proof fn add_reading_to_key(keypad: Keypad, pin: Pin, readings: [Reading], reading: Reading) {
   require explains(readings, keypad.wired, pin, keypad.keys[pin])
   claim steps_soundly(keypad, pin, readings, reading)
+  claim steps_promptly(keypad, pin, readings, reading)
 }

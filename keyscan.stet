@@ -4,7 +4,7 @@ pub module
 
 must not panic
 
-import ./history { held_level, is_set }
+import ./history { held_level, is_in_order, is_set, kept_level }
 import ./keypad { Capture, Keypad, Reading }
 
 // One of the expander's pins, from 0 to 15.
@@ -213,6 +213,17 @@ pub fn Scanner.scan(edit self) -> List<Event> fails ScanError uses Clock, Expand
     }
   }
 
+  // And once it has, the key is reported as its pin is, whatever the other pins do.
+  claim if succeeds and is_in_order(@readings) {
+    every pin: Pin {
+      every is_low: Bool {
+        if is_set(@keypad.wired, pin) and held_level(@readings, pin, is_low, @keypad.debounce) {
+          @is_settled(pin, is_low)
+        }
+      }
+    }
+  }
+
   // A failure, which returns no events, settles no key.
   claim if fails {
     every pin: Pin {
@@ -267,6 +278,10 @@ pub fn Scanner.scan(edit self) -> List<Event> fails ScanError uses Clock, Expand
 }
 
 spec fn Scanner.is_pending(self, pin: Pin) -> Bool { @keypad.keys[pin].pending is not none }
+
+spec fn Scanner.is_settled(self, pin: Pin, is_low: Bool) -> Bool {
+  @is_pressed(pin) == is_low and not @is_pending(pin)
+}
 
 spec fn may_have_edge(answer: Expander.read_capture, pin: Pin) -> Bool {
   if answer is :value(edges) { is_set(edges, pin) } else { true }
