@@ -115,6 +115,23 @@ pub fn Scanner.poll(edit self, report: fn(Event)) fails ScanError uses Clock, Ex
   claim (fails :timed_out) == has_timeout() except [report]
   claim (fails :canceled) == has_cancel() except [report]
 
+  // One poll brings each key in line with a pin that kept still from its first scan on. Nothing
+  // here depends on an interrupt, or on what the key's state was.
+  spec first = old @readings.size
+  claim if succeeds {
+    @readings.size > first and @readings[first].levels is not none
+  }
+
+  claim if succeeds and is_clock_steady() and is_in_order(@readings) {
+    every pin: Pin {
+      every is_low: Bool {
+        if is_set(@keypad.wired, pin) and kept_level(@readings, pin, is_low, first) {
+          @is_settled(pin, is_low)
+        }
+      }
+    }
+  } except [report, Expander]
+
   first_events = @wait_and_scan()
   first_ended = Clock.monotonic()
   report_all(first_events, report)
@@ -122,8 +139,17 @@ pub fn Scanner.poll(edit self, report: fn(Event)) fails ScanError uses Clock, Ex
   while @keypad.oldest_pending() is some(since) and since <= first_ended {
     invariant reported(report_one.calls) == scanned(Scanner.scan.calls)
     invariant not (has_bus_fault() or has_timeout() or has_cancel())
+    invariant @readings.size > first and @readings[first].levels is not none
+    invariant if is_clock_steady() { @readings[first].ended <= first_ended }
 
     report_all(@wait_and_scan(), report)
+  }
+}
+
+// The clock didn't go back during this call.
+spec fn is_clock_steady() -> Bool {
+  after Clock.monotonic() returned earlier {
+    every Clock.monotonic() returned later { earlier <= later }
   }
 }
 
@@ -155,6 +181,8 @@ fn Scanner.wait_and_scan(edit self) -> List<Event> {
   claim before Expander.wait_for_interrupt(limit) {
     last Clock.monotonic() returned now and limit == max(old @next_scan - now, 0s)
   } except [Expander]
+
+  claim if succeeds { @adds_reading_to(old @readings) } except [Expander]
 
   match Expander.wait_for_interrupt(max(@next_scan - Clock.monotonic(), 0s)) {
     :interrupt | :no_interrupt => @scan()
@@ -205,6 +233,7 @@ pub fn Scanner.scan(edit self) -> List<Event> fails ScanError uses Clock, Expand
   }
 
   claim read_registers called or (fails and @readings == old @readings)
+  claim if succeeds { @adds_reading_to(old @readings) } except [Expander]
 
   // A key has an event only once its pin has kept the reported level for the debounce time.
   claim if succeeds {
@@ -281,6 +310,14 @@ spec fn Scanner.is_pending(self, pin: Pin) -> Bool { @keypad.keys[pin].pending i
 
 spec fn Scanner.is_settled(self, pin: Pin, is_low: Bool) -> Bool {
   @is_pressed(pin) == is_low and not @is_pending(pin)
+}
+
+// The history has one more reading, which has the levels and ended during this call.
+spec fn Scanner.adds_reading_to(self, earlier: [Reading]) -> Bool {
+  @readings.size == earlier.size + 1
+    and earlier.is_prefix_of(@readings)
+    and @readings[earlier.size].levels is not none
+    and any Clock.monotonic() returned now { now == @readings[earlier.size].ended }
 }
 
 spec fn may_have_edge(answer: Expander.read_capture, pin: Pin) -> Bool {
