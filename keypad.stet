@@ -78,6 +78,12 @@ pub spec fn reports_change(was_pressed: Bool, is_pressed: Bool, pin: Pin, events
     and events.count(each => each == :released(pin)) == one_if(was_pressed and not is_pressed)
 }
 
+pub spec fn Keypad.rested_before(self, first: Pin, second: Pin) -> Bool {
+  @keys[first].pending is some(a)
+    and @keys[second].pending is some(b)
+    and (a.since < b.since or (a.since == b.since and first < second))
+}
+
 spec fn one_if(condition: Bool) -> Int {
   if condition { 1 } else { 0 }
 }
@@ -101,6 +107,13 @@ pub fn Keypad.merge(edit self, take capture: Capture) -> List<Event> {
     reports_change(old @keys[pin].is_pressed, @keys[pin].is_pressed, pin, result)
   }
 
+  // The events are in the order in which their pins came to rest, and then in the pins' order.
+  claim every later in 0..result.size {
+    every earlier in 0..later {
+      (old self).rested_before(result[earlier].pin(), result[later].pin())
+    }
+  }
+
   Capture { reading } = take capture
   var settled = List<Settled>()
   for pin in 0..pin_count {
@@ -113,6 +126,14 @@ pub fn Keypad.merge(edit self, take capture: Capture) -> List<Event> {
     invariant every event: Event {
       settled.count(each => each.event == event)
         == one_if(event.pin() < pin and (old self).gives(event, reading))
+    }
+
+    invariant every each in settled {
+      each.event.pin() < pin and (old self).keys[each.event.pin()].pending?.since == each.since
+    }
+
+    invariant every later in 0..settled.size {
+      every earlier in 0..later { settled[earlier].event.pin() < settled[later].event.pin() }
     }
 
     step = @step(pin, reading)
