@@ -1,4 +1,7 @@
 // Scans the keys behind a serial I/O expander, debounces them, and reports presses and releases.
+//
+// A claim with `except [Expander]` is about the scanner's own calls. That leaves a board's provider
+// free to make others, such as to read the clock.
 
 pub module
 
@@ -111,9 +114,9 @@ pub fn Scanner.poll(edit self, report: fn(Event)) fails ScanError uses Clock, Ex
   claim reported(report_one.calls) == scanned(Scanner.scan.calls) except [report]
 
   // It fails exactly when a wait or a transfer goes wrong, and says how.
-  claim (fails :bus_failed) == has_bus_fault() except [report]
-  claim (fails :timed_out) == has_timeout() except [report]
-  claim (fails :canceled) == has_cancel() except [report]
+  claim (fails :bus_failed) == has_bus_fault() except [report, Expander]
+  claim (fails :timed_out) == has_timeout() except [report, Expander]
+  claim (fails :canceled) == has_cancel() except [report, Expander]
 
   // One poll brings each key in line with a pin that kept still from its first scan on. Nothing
   // here depends on an interrupt, or on what the key's state was.
@@ -262,20 +265,19 @@ pub fn Scanner.scan(edit self) -> List<Event> fails ScanError uses Clock, Expand
   }
 
   // It fails exactly when a transfer goes wrong, and says how.
-  claim (fails :bus_failed) == has_bus_fault()
-  claim (fails :timed_out) == has_timeout()
-  claim (fails :canceled) == has_cancel()
+  claim (fails :bus_failed) == has_bus_fault() except [Expander]
+  claim (fails :timed_out) == has_timeout() except [Expander]
+  claim (fails :canceled) == has_cancel() except [Expander]
 
   // The first scan, and the one after a failure, enable the keys' interrupts before they read.
   claim @is_set_up == succeeds
   claim before Expander.read_capture() {
     old @is_set_up or Expander.write_interrupt_mask(old @keypad.wired) returned :done
-  }
+  } except [Expander]
 
   // The next scan is due within the poll interval, and as soon as any key could settle.
-  claim any Clock.monotonic() returned now { @next_scan <= now + old @poll_interval } except [
-    Expander,
-  ]
+  spec interval = old @poll_interval
+  claim any Clock.monotonic() returned now { @next_scan <= now + interval } except [Expander]
   claim if succeeds {
     every pin: Pin {
       if @keypad.keys[pin].pending is some(pending) {
@@ -375,7 +377,7 @@ fn read_registers() -> (Capture, ScanError?) {
   claim Clock.monotonic.calls.map(call => call.result)
     == [some(result.0.reading.started), some(result.0.reading.ended)] except [Expander]
 
-  claim is_as_answered(result.0.reading)
+  claim is_as_answered(result.0.reading) except [Expander]
 
   started = Clock.monotonic()
 
