@@ -156,6 +156,13 @@ test "the debounce time is used exactly, however short, odd or long it is" {
   expect debounce <= Clock.monotonic() - start < debounce + 1ms
 }
 
+test "the debounce time can be zero but not negative, and the poll interval has to be positive" {
+  expect DebounceTime.of(-1us) is none and PollInterval.of(0s) is none
+  var scanner = running_scanner(Settings { debounce: 0s, poll_interval: 1us })
+  Expander.press(3)
+  expect scanner.poll_once() == [:pressed(3)]
+}
+
 test "a slow scan that finds an edge doesn't count toward the debounce time" {
   use_exact_times()
   var scanner = running_scanner()
@@ -352,6 +359,12 @@ test "each way in which the wait can go wrong is reported, and loses no edge" {
   Expander.wait_for_interrupt.answer_next(answer)
   expect scanner.poll_error() == error
   expect scanner.poll_once() == [:pressed(2)]
+}
+
+test "each error has its own message" {
+  expect "{ScanError.bus_failed}" == "a transfer to the key expander failed"
+  expect "{ScanError.timed_out}" == "the key scan ran out of time"
+  expect "{ScanError.canceled}" == "the key scan was canceled"
 }
 
 test "a poll that fails keeps the events that it had reported, and what's pending" {
