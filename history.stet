@@ -71,7 +71,7 @@ pub spec fn explains(readings: [Reading], wired: u16, pin: Pin, key: Key) -> Boo
   }
 }
 
-// What holds of the step that each key takes for a new reading.
+// After a new reading, the key is still accounted for, and has an event only if its pin held.
 spec fn steps_soundly(keypad: Keypad, pin: Pin, readings: [Reading], reading: Reading) -> Bool {
   step = keypad.step(pin, reading)
   explains(readings + [reading], keypad.wired, pin, step.key)
@@ -79,6 +79,7 @@ spec fn steps_soundly(keypad: Keypad, pin: Pin, readings: [Reading], reading: Re
       or held_level(readings + [reading], pin, step.key.is_pressed, keypad.debounce))
 }
 
+// A new reading that has the levels settles the key, if its pin has held for long enough.
 spec fn steps_promptly(keypad: Keypad, pin: Pin, readings: [Reading], reading: Reading) -> Bool {
   key = keypad.step(pin, reading).key
   every is_low: Bool {
@@ -95,13 +96,5 @@ pub proof fn add_reading(keypad: Keypad, readings: [Reading], reading: Reading) 
   require every pin: Pin { explains(readings, keypad.wired, pin, keypad.keys[pin]) }
   claim every pin: Pin {
     steps_soundly(keypad, pin, readings, reading) and steps_promptly(keypad, pin, readings, reading)
-  } by {
-    add_reading_to_key(keypad, pin, readings, reading)
   }
-}
-
-proof fn add_reading_to_key(keypad: Keypad, pin: Pin, readings: [Reading], reading: Reading) {
-  require explains(readings, keypad.wired, pin, keypad.keys[pin])
-  claim steps_soundly(keypad, pin, readings, reading)
-  claim steps_promptly(keypad, pin, readings, reading)
 }
