@@ -85,23 +85,51 @@ keyscan.fakes describes each, and demo/door.tests uses them on a door's logic.
 
 ## What's proved
 
-- Every edge that a scan reads on a key's pin is then pending for that key, even if the scan fails,
-  and stays pending until a scan returns an event for it. If the capture's read goes wrong, that
-  counts as an edge on every key.
-- A scan returns a press or a release exactly when the key's state changes, so the two alternate.
-- A key is pressed only if an earlier scan saw its pin low, at least the debounce time before, and
-  no scan since saw it move or saw it high.
-- From any state, a scan that reads the levels and a later one a debounce time on leave a key as
-  its pin is, if the pin kept still. What the other pins do makes no difference.
+These are proved of the `Scanner` that you call, for all sixteen pins, any settings and any answers
+from the expander.
+
+- **No edge is lost.** Every edge that a scan reads on a key's pin is then pending for that key, even
+  if the scan fails, and stays pending until a scan returns an event for it. If the capture's read
+  goes wrong, that counts as an edge on every key. `poll` passes on every event of its scans, once
+  and in order, even if it then fails.
+- **Presses and releases alternate.** Keys start as released, and a scan returns a press or a release
+  exactly when the key's state changes.
+- **A press needs the debounce time that you set.** A key is pressed only if an earlier scan saw its
+  pin low, and no scan since saw it move or saw it high. The time counts from after that scan's
+  reads to before this one's, however long each transfer takes. Releases and blips wait likewise.
+- **One poll brings the keys back in line.** When a poll succeeds, each key whose pin it saw keep
+  still is reported as its pin is, with or without an interrupt. So is a key whose pin a successful
+  `scan` has seen keep still for the debounce time. What the other pins do makes no difference.
+- **A missed interrupt can't put off a scan.** The next one is due within the poll interval, and after
+  a successful scan, as soon as any key could settle. `poll` asks to wait no longer than that.
+- **Bus faults are reported.** `poll` and `scan` fail exactly when a transfer or a wait goes wrong,
+  with the error for that fault. A failed scan settles no key, and the next one writes the interrupt
+  mask before it reads.
 - The scanner's own code never panics.
+
+The compiler also refuses a copy of a `Scanner`, and any scanner code that reads the capture and
+doesn't merge it into the keys.
+
+### Where the proofs stop
+
+- They're about what the expander answered. That this is true of the real pins depends on the
+  expander latching every change, and on your provider keeping to the port's rules.
+- Bringing keys back in line assumes that the monotonic clock never goes back.
+- The proofs about `poll` are checked with the demo's handler and provider, and not with yours. They
+  follow each event as far as the one-line helper that calls your handler.
+- Keys that settle in one scan are proved to be sorted by when they were seen to come to rest, and
+  then by pin. That `scan` returns them in that order is only tested.
+- They don't say that a poll ever ends, or that a scan isn't due sooner than it has to be.
 
 ## What's only tested
 
-The proofs are about scans. These are tested on the fake, with examples and with generated
-waveforms and faults, and nothing has run on real hardware.
+These are tested on the fake, with examples and with generated waveforms, faults and uneven
+transfers. Nothing has run on real hardware.
 
-- That `poll` scans at the right times and passes on each event, and so that one poll brings the
-  keys back in line after a missed interrupt.
-- That each key's debouncer is given your settings and its own pin's bits.
-- That the order of the register and clock reads makes what the scans saw true of the real pin.
-- How soon events come, and their order across keys.
+- That the rules hold of the pins themselves, and that the events reach your handler.
+- That a poll ends, even while a key chatters, and that an idle or dead bus isn't scanned too often.
+- How soon events come, and their order from one scan to the next.
+- The fake itself: its waveforms to the millisecond, its interrupts and its faults.
+
+At run time, `Settings` is checked for a negative debounce time or a poll interval that isn't
+positive, unless the compiler can rule those out.
