@@ -361,6 +361,26 @@ test "each way in which the wait can go wrong is reported, and loses no edge" {
   expect scanner.poll_once() == [:pressed(2)]
 }
 
+test "the timer still scans while every wait for the interrupt goes wrong" {
+  use_exact_times()
+  var scanner = running_scanner(), events = List<Event>(), failures = 0
+  Expander.tap(3, after: 5ms)
+  for _ in 0..200 { Expander.wait_for_interrupt.answer_next(:malformed) }
+
+  // A program that pauses after each failure, and then polls again.
+  while failures < 20 {
+    scanner.poll(event => events.push(event)) catch :bus_failed {
+      failures += 1
+      _ = tasks.sleep(10ms)
+    }
+  }
+
+  expect events == [:pressed(3), :released(3)]
+
+  // One scan sets up, five are the timer's, and two end a debounce time.
+  expect Expander.read_capture.calls.size == 8
+}
+
 test "each error has its own message" {
   expect "{ScanError.bus_failed}" == "a transfer to the key expander failed"
   expect "{ScanError.timed_out}" == "the key scan ran out of time"
