@@ -118,6 +118,12 @@ pub fn Scanner.poll(edit self, report: fn(Event)) fails ScanError uses Clock, Ex
   claim (fails :timed_out) == has_timeout() except [report, Expander]
   claim (fails :canceled) == has_cancel() except [report, Expander]
 
+  // Whatever becomes of the interrupt, a scan that's due is made, unless the task has to stop.
+  claim Scanner.scan called or has_timeout() or has_cancel() or was_before(old @next_scan) except [
+    report,
+    Expander,
+  ]
+
   // One poll brings each key in line with a pin that kept still from its first scan on. Nothing
   // here depends on an interrupt, or on what the key's state was.
   spec first = old @readings.size
@@ -147,6 +153,11 @@ pub fn Scanner.poll(edit self, report: fn(Event)) fails ScanError uses Clock, Ex
 
     report_all(@wait_and_scan(), report)
   }
+}
+
+// At some point of this call, `time` hadn't come yet.
+spec fn was_before(time: MonotonicTime) -> Bool {
+  any Clock.monotonic() returned now { now < time }
 }
 
 // The clock didn't go back during this call.
