@@ -28,6 +28,6 @@
 - After a failed read of the capture, every key that hasn't changed gets a blip.
 - After a failed scan, `poll` tries again at the next interrupt or poll interval, and first writes
   the interrupt mask again, in case the expander lost power.
-- A failed or malformed answer from the expander is `:bus_failed`. If the wait for the interrupt goes
-  wrong, `poll` fails at once, without a scan.
+- A failed or malformed answer from the expander is `:bus_failed`. If the wait for the interrupt is
+  malformed, `poll` fails at once, unless a scan was already due. Then it scans as usual.
 - The debounce time can be zero but not negative, and the poll interval has to be positive.

@@ -11,6 +11,7 @@ If your tests use the fake, which sleeps, write `may use Clock, tasks`.
 
 ```stet
 import acme/keyscan { Expander, Scanner, Settings }
+import tasks
 
 fn watch_keys() {
   var scanner = Scanner(Settings { pins: 0x0fff })
@@ -19,7 +20,10 @@ fn watch_keys() {
       :pressed(pin) => Console.print("key {pin} down")
       :released(pin) => Console.print("key {pin} up")
       :blip(_) => {}
-    }) catch :bus_failed { Log.line("the keypad didn't answer") }
+    }) catch :bus_failed {
+      Log.line("the keypad didn't answer")
+      _ = tasks.sleep(10ms)  // A poll can fail at once, so don't retry in a tight loop.
+    }
   }
 }
 ```
@@ -101,10 +105,11 @@ from the expander.
   still is reported as its pin is, with or without an interrupt. So is a key whose pin a successful
   `scan` has seen keep still for the debounce time. What the other pins do makes no difference.
 - **A missed interrupt can't put off a scan.** The next one is due within the poll interval, and after
-  a successful scan, as soon as any key could settle. `poll` asks to wait no longer than that.
+  a successful scan, as soon as any key could settle. `poll` asks to wait no longer than that,
+  and makes a scan that's due even if its wait is broken.
 - **Bus faults are reported.** `poll` and `scan` fail exactly when a transfer or a wait goes wrong,
-  with the error for that fault. A failed scan settles no key, and the next one writes the interrupt
-  mask before it reads.
+  with the error for that fault. A broken wait doesn't count if a scan was already due. A failed
+  scan settles no key, and the next one writes the interrupt mask before it reads.
 - The scanner's own code never panics.
 
 The compiler also refuses a copy of a `Scanner`, and any scanner code that reads the capture and

@@ -32,8 +32,9 @@ pub port Expander {
   // Chooses the pins whose captured edges raise the interrupt. At power-on there are none.
   write_interrupt_mask(pins: u16) within forever -> done | failed
 
-  // Waits until the expander raises an interrupt, or `limit` has passed. A board with no interrupt
-  // line just sleeps. It's safe to miss an interrupt, or to return early without one.
+  // Waits until the expander raises an interrupt, or returns `:no_interrupt` once `limit` has
+  // passed. A board with no interrupt line just sleeps. It's safe to miss an interrupt, or to
+  // return early without one.
   wait_for_interrupt(limit: Duration) within forever -> interrupt | no_interrupt
 }
 
@@ -108,12 +109,13 @@ pub fn Scanner.is_pressed(self, pin: Pin) -> Bool { @keypad.keys[pin].is_pressed
 // for up to the debounce time, until each has settled or moved again. So when it succeeds, every
 // key whose pin kept still during the call is reported as its pin is. Call it in a loop.
 //
-// Each event goes to `report` as soon as it's known, so a later failure loses none.
+// Each event goes to `report` as soon as it's known, so a later failure loses none. A poll can fail
+// without having waited, so pause before the next.
 pub fn Scanner.poll(edit self, report: fn(Event)) fails ScanError uses Clock, Expander {
   // `report` gets every event of every scan, once and in order, even if the poll then fails.
   claim reported(report_one.calls) == scanned(Scanner.scan.calls) except [report]
 
-  // It fails exactly when a wait or a transfer goes wrong, and says how.
+  // It fails exactly when a transfer goes wrong or a wait that it needs does, and says how.
   claim (fails :bus_failed) == has_bus_fault() except [report, Expander]
   claim (fails :timed_out) == has_timeout() except [report, Expander]
   claim (fails :canceled) == has_cancel() except [report, Expander]
@@ -198,8 +200,12 @@ fn Scanner.wait_and_scan(edit self) -> List<Event> {
 
   claim if succeeds { @adds_reading_to(old @readings) } except [Expander]
 
-  match Expander.wait_for_interrupt(max(@next_scan - Clock.monotonic(), 0s)) {
+  limit = max(@next_scan - Clock.monotonic(), 0s)
+  match Expander.wait_for_interrupt(limit) {
     :interrupt | :no_interrupt => @scan()
+
+    // There was nothing to wait for, and a broken interrupt line mustn't stop the timer's scans.
+    :malformed if limit == 0s => @scan()
     :malformed => fail ScanError.bus_failed
     :timed_out => fail ScanError.timed_out
     :canceled => fail ScanError.canceled
@@ -354,7 +360,7 @@ spec fn has_bus_fault() -> Bool {
   Expander.read_capture returned :failed | :malformed
     or Expander.read_levels returned :failed | :malformed
     or Expander.write_interrupt_mask returned :failed | :malformed
-    or Expander.wait_for_interrupt returned :malformed
+    or any Expander.wait_for_interrupt(limit) returned :malformed { limit > 0s }
 }
 
 spec fn has_timeout() -> Bool {

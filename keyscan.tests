@@ -361,17 +361,27 @@ test "each way in which the wait can go wrong is reported, and loses no edge" {
   expect scanner.poll_once() == [:pressed(2)]
 }
 
+// A board whose bus works, but whose interrupt line can't be waited for.
+type BrokenLine {}
+
+BrokenLine is Expander {
+  forward read_levels, read_capture, write_interrupt_mask
+
+  fn wait_for_interrupt(self, _limit: Duration) -> Expander.wait_for_interrupt { :malformed }
+}
+
 test "the timer still scans while every wait for the interrupt goes wrong" {
   use_exact_times()
   var scanner = running_scanner(), events = List<Event>(), failures = 0
   Expander.tap(3, after: 5ms)
-  for _ in 0..200 { Expander.wait_for_interrupt.answer_next(:malformed) }
 
   // A program that pauses after each failure, and then polls again.
   while failures < 20 {
-    scanner.poll(event => events.push(event)) catch :bus_failed {
-      failures += 1
-      _ = tasks.sleep(10ms)
+    with Expander = BrokenLine {} {
+      scanner.poll(event => events.push(event)) catch :bus_failed {
+        failures += 1
+        _ = tasks.sleep(10ms)
+      }
     }
   }
 
