@@ -123,6 +123,13 @@ test "the interrupt comes with the first edge of a pin in the mask" {
   expect timed_wait(10ms) == (:no_interrupt, 10ms)
 }
 
+test "an edge that was captured before its pin was in the mask raises the interrupt" {
+  Expander.press(0)
+  expect Expander.write_interrupt_mask(0b11) == :done
+  Expander.press(1, after: 10ms)
+  expect Expander.wait_for_interrupt(100ms) == :interrupt
+}
+
 test "exactly the given number of interrupts are missed, however many edges each has" {
   sim.set_max_delay(0ms)
   count = each(0..4)
