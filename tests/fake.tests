@@ -130,6 +130,47 @@ test "an edge that was captured before its pin was in the mask raises the interr
   expect Expander.wait_for_interrupt(100ms) == :interrupt
 }
 
+// With so few pins, the edges and the masks often overlap.
+type FewPins = Int where 0 <= it < 3
+type Mask = u16 where it < 8
+type Misses = Int where 0 <= it <= 2
+type Action = tap(FewPins) | tap_between_reads(FewPins) | write_mask(Mask) | read | miss(Misses)
+
+test "whatever gives a pin in the mask an unread edge interrupts, unless that's to be missed" (
+  actions: List<Action>,
+) {
+  var unread: u16 = 0, mask: u16 = 0, misses = 0
+  for action in actions {
+    var was_waiting = (unread & mask) != 0
+    match action {
+      :tap(pin) => {
+        Expander.tap(pin, hold: 0ms)
+        unread |= u16(1 << pin)
+      }
+      :tap_between_reads(pin) => {
+        Expander.change_between_reads(pin, :low)
+        Expander.change_between_reads(pin, :high)
+        expect Expander.read_capture() == :value(unread)
+        unread = u16(1 << pin)
+        was_waiting = false
+      }
+      :write_mask(pins) => {
+        expect Expander.write_interrupt_mask(pins) == :done
+        mask = pins
+      }
+      :read => expect Expander.read_capture() == :value(replace(edit unread, 0))
+      :miss(count) => {
+        Expander.miss_interrupts(count)
+        misses = count
+      }
+    }
+
+    is_raised = (unread & mask) != 0 and not was_waiting
+    expect (Expander.wait_for_interrupt(0s) == :interrupt) == (is_raised and misses == 0)
+    if is_raised and misses > 0 { misses -= 1 }
+  }
+}
+
 test "exactly the given number of interrupts are missed, however many edges each has" {
   sim.set_max_delay(0ms)
   count = each(0..4)
