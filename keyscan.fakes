@@ -128,6 +128,10 @@ fn FakeExpander.set_level(edit self, pin: Pin, level: Level) {
   was_asserted = @is_asserted()
   @capture |= levels ^ @levels
   @levels = levels
+  @interrupt_if_newly_asserted(was_asserted)
+}
+
+fn FakeExpander.interrupt_if_newly_asserted(edit self, was_asserted: Bool) {
   if was_asserted or not @is_asserted() { return }
   if not use_fault(edit @interrupts_to_miss) { @has_interrupt = true }
 }
@@ -166,7 +170,9 @@ pub FakeExpander is Expander {
   fn write_interrupt_mask(edit self, pins: u16) -> Expander.write_interrupt_mask {
     if not @pass_time(@transfer_time) { return :canceled }
     if use_fault(edit @transfers_to_fail) { return :failed }
+    was_asserted = @is_asserted()
     @interrupt_mask = pins
+    @interrupt_if_newly_asserted(was_asserted)
     :done
   }
 
