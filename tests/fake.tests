@@ -234,3 +234,11 @@ test "poll_for polls until its time is over, and lets the last poll finish" {
   Expander.press(1, after: 120ms)
   expect poll_for(edit scanner, 100ms) == [:pressed(0)]
 }
+
+test "a soak test can script 25,000 bouncy taps" {
+  sim.set_max_delay(0ms)
+  pins = List.filled_by(25_000, index => Pin(index % 16))
+  time = Expander.tap_each(pins, bounces: 4)
+  _ = tasks.sleep(time - 20ms)
+  expect Expander.read_levels() == :value(~u16(1 << 7))
+}
