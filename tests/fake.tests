@@ -242,3 +242,21 @@ test "a soak test can script 25,000 bouncy taps" {
   _ = tasks.sleep(time - 20ms)
   expect Expander.read_levels() == :value(~u16(1 << 7))
 }
+
+test "a long script is quick to write and to play, in whatever order it's given" {
+  sim.set_max_delay(0ms)
+  count = 200_000
+
+  // These go through the taps forward, backward and scattered.
+  stride = each(1, count - 1, 77_777)
+  for index in 0..count {
+    slot = index * stride % count
+    Expander.tap(slot % 16, after: slot * 2ms, hold: 1ms)
+  }
+
+  // Only the tap that's under way is low, each time that the pins are read.
+  for slot in 0..count by 1001 {
+    expect Expander.read_levels() == :value(~u16(1 << (slot % 16)))
+    _ = tasks.sleep(1001 * 2ms)
+  }
+}
