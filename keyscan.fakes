@@ -14,7 +14,11 @@ pub type Level = low | high
 // A time that can't be negative.
 pub type Span = Duration where it >= 0s
 
-data Change { at: MonotonicTime, pin: Pin, level: Level }
+// `number` is how many changes were scripted before this one.
+data Change { at: MonotonicTime, number: Int, pin: Pin, level: Level }
+
+// Changes at the same moment happen in the order in which they were scripted.
+fn comes_before(a: Change, b: Change) -> Bool { (a.at, a.number) < (b.at, b.number) }
 
 pub type FakeExpander {
   // How long the contact stays open, and then closed, in each bounce.
@@ -34,8 +38,9 @@ pub type FakeExpander {
   // The changes to make as soon as the capture has next been read.
   between_reads: List<(Pin, Level)> = [],
 
-  // The changes that are still to come, with the next one last.
-  script: List<Change> = [],
+  // The changes that are still to come.
+  script: Heap<Change> = Heap(),
+  changes_scripted: Int = 0,
 }
 
 // Every key starts open.
@@ -106,19 +111,18 @@ fn FakeExpander.move_contact(
   start = Clock.monotonic() + after
   for step in 0..=2 * bounces {
     level = if step % 2 == 0 { to } else { from }
-    change = Change { at: start + @bounce_time * step, pin, level }
-
-    // Changes at the same moment happen in the order in which they were scripted.
-    @script.insert(@script.partition_point(other => other.at > change.at), change)
+    change = Change { at: start + @bounce_time * step, number: @changes_scripted, pin, level }
+    @script.push(change, comes_before)
+    @changes_scripted += 1
   }
 }
 
 // Plays the script up to the present.
 fn FakeExpander.catch_up(edit self) {
   now = Clock.monotonic()
-  while @script.last() is some(change) and change.at <= now {
+  while @script.peek() is some(change) and change.at <= now {
     @set_level(change.pin, change.level)
-    _ = @script.pop()
+    @script.pop(comes_before)
   }
 }
 
@@ -182,7 +186,7 @@ pub FakeExpander is Expander {
     while not replace(edit @has_interrupt, false) {
       now = Clock.monotonic()
       if now >= deadline { return :no_interrupt }
-      wake = min(deadline, @script.last()?.at else deadline)
+      wake = min(deadline, @script.peek()?.at else deadline)
       if not @pass_time(wake - now) { return :canceled }
     }
 
