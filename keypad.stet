@@ -65,17 +65,23 @@ pub spec fn Keypad.gives(self, event: Event, reading: Reading) -> Bool {
 
 // If the key was pending, it still is, or it has an event.
 pub spec fn keeps_pending(was: Key, now: Key, pin: Pin, events: [Event]) -> Bool {
-  was.pending is none
-    or now.pending is not none
-    or events.has(:pressed(pin))
-    or events.has(:released(pin))
-    or events.has(:blip(pin))
+  was.pending is none or now.pending is not none or has_event(pin, events)
+}
+
+pub spec fn has_event(pin: Pin, events: [Event]) -> Bool {
+  events.has(:pressed(pin)) or events.has(:released(pin)) or events.has(:blip(pin))
 }
 
 // The key has one press if it went down and one release if it came up, and no others.
 pub spec fn reports_change(was_pressed: Bool, is_pressed: Bool, pin: Pin, events: [Event]) -> Bool {
   events.count(each => each == :pressed(pin)) == one_if(is_pressed and not was_pressed)
     and events.count(each => each == :released(pin)) == one_if(was_pressed and not is_pressed)
+}
+
+// The key's presses and releases cancel out, apart from one for any change in its state.
+pub spec fn accounts_for(was_pressed: Bool, is_pressed: Bool, pin: Pin, events: [Event]) -> Bool {
+  events.count(each => each == :pressed(pin)) - events.count(each => each == :released(pin))
+    == one_if(is_pressed) - one_if(was_pressed)
 }
 
 pub spec fn Keypad.rested_before(self, first: Pin, second: Pin) -> Bool {

@@ -115,6 +115,10 @@ pub fn Scanner.poll(edit self, report: fn(Event)) fails ScanError uses Clock, Ex
   // `report` gets every event of every scan, once and in order, even if the poll then fails.
   claim reported(report_one.calls) == scanned(Scanner.scan.calls) except [report]
 
+  // However it ends, it has lost no edge, and changed no key's state without reporting that.
+  claim @has_kept_edges(old @keypad) except [report, Expander]
+  claim @has_reported_changes(old @keypad) except [report]
+
   // It fails exactly when a transfer goes wrong or a wait that it needs does, and says how.
   claim (fails :bus_failed) == has_bus_fault() except [report, Expander]
   claim (fails :timed_out) == has_timeout() except [report, Expander]
@@ -149,11 +153,33 @@ pub fn Scanner.poll(edit self, report: fn(Event)) fails ScanError uses Clock, Ex
 
   while @keypad.oldest_pending() is some(since) and since <= first_ended {
     invariant reported(report_one.calls) == scanned(Scanner.scan.calls)
+    invariant @has_kept_edges(old @keypad)
+    invariant @has_reported_changes(old @keypad)
     invariant not (has_bus_fault() or has_timeout() or has_cancel())
     invariant @readings.size > first and @readings[first].levels is not none
     invariant if is_clock_steady() { @readings[first].ended <= first_ended }
 
     report_all(@wait_and_scan(), report)
+  }
+}
+
+// Each edge that was pending at the start, or has been read since, is pending or has been reported.
+spec fn Scanner.has_kept_edges(self, start: Keypad) -> Bool {
+  every pin: Pin {
+    if start.keys[pin].pending is not none or (is_set(start.wired, pin) and has_read_edge(pin)) {
+      @is_pending(pin) or keypad.has_event(pin, reported(report_one.calls))
+    }
+  }
+}
+
+spec fn has_read_edge(pin: Pin) -> Bool {
+  any Expander.read_capture() returned answer { may_have_edge(answer, pin) }
+}
+
+spec fn Scanner.has_reported_changes(self, start: Keypad) -> Bool {
+  events = reported(report_one.calls)
+  every pin: Pin {
+    keypad.accounts_for(start.keys[pin].is_pressed, @is_pressed(pin), pin, events)
   }
 }
 
