@@ -104,6 +104,8 @@ from the expander.
 - **One poll brings the keys back in line.** When a poll succeeds, each key whose pin it saw keep
   still is reported as its pin is, with or without an interrupt. So is a key whose pin a successful
   `scan` has seen keep still for the debounce time. What the other pins do makes no difference.
+- **A late scan doesn't swap keys.** Its events are in the order in which their pins were seen to
+  come to rest, and by pin where that's a tie.
 - **A missed interrupt can't put off a scan.** The next one is due within the poll interval, and after
   a successful scan, as soon as any key could settle. `poll` asks to wait no longer than that,
   and makes a scan that's due even if its wait is broken.
@@ -122,8 +124,6 @@ doesn't merge it into the keys.
 - Bringing keys back in line assumes that the monotonic clock never goes back.
 - The proofs about `poll` are checked with the demo's handler and provider, and not with yours. They
   follow each event as far as the one-line helper that calls your handler.
-- Keys that settle in one scan are proved to be sorted by when they were seen to come to rest, and
-  then by pin. That `scan` returns them in that order is only tested.
 - They don't say that a poll ever ends, or that a scan isn't due sooner than it has to be.
 
 ## What's only tested

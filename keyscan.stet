@@ -262,6 +262,15 @@ pub fn Scanner.scan(edit self) -> List<Event> fails ScanError uses Clock, Expand
     }
   }
 
+  // The events are in the order in which their pins came to rest, and then in the pins' order.
+  claim if succeeds {
+    every later in 0..result.size {
+      every earlier in 0..later {
+        (old @keypad).rested_before(result[earlier].pin(), result[later].pin())
+      }
+    }
+  }
+
   // A key is never pressed by a scan that saw its pin high or moving.
   claim if succeeds {
     every pin: Pin {

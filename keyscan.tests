@@ -124,6 +124,17 @@ test "a poll passes on all sixteen events of a scan, whether that's its first sc
   expect scanner.poll_once() == all_pins.map(pin => Event.pressed(pin))
 }
 
+test "a late scan keeps the order in which keys were typed" {
+  use_exact_times()
+  var scanner = running_scanner()
+  for pin in [9, 2, 5] {
+    Expander.press(pin)
+    expect scanner.scan_after(1ms) == []
+  }
+
+  expect scanner.scan_after(1s) == [:pressed(9), :pressed(2), :pressed(5)]
+}
+
 test "with no interrupts, a hold longer than the poll interval and debounce time is a press" {
   use_exact_times()
   var scanner = running_scanner()
