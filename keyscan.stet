@@ -124,6 +124,15 @@ pub fn Scanner.poll(edit self, report: fn(Event)) fails ScanError uses Clock, Ex
   claim (fails :timed_out) == has_timeout() except [report, Expander]
   claim (fails :canceled) == has_cancel() except [report, Expander]
 
+  // It never puts off a scan, either by a longer wait or by leaving the next one due later.
+  spec due = old @next_scan
+  spec interval = old @poll_interval
+  claim before Expander.wait_for_interrupt(limit) {
+    last Clock.monotonic() returned now and (limit == 0s or is_on_time(now + limit, due, interval))
+  } except [report, Expander]
+
+  claim is_on_time(@next_scan, due, interval) except [report, Expander]
+
   // Whatever becomes of the interrupt, a scan that's due is made, unless the task has to stop.
   claim Scanner.scan called or has_timeout() or has_cancel() or was_before(old @next_scan) except [
     report,
@@ -155,6 +164,7 @@ pub fn Scanner.poll(edit self, report: fn(Event)) fails ScanError uses Clock, Ex
     invariant reported(report_one.calls) == scanned(Scanner.scan.calls)
     invariant @has_kept_edges(old @keypad)
     invariant @has_reported_changes(old @keypad)
+    invariant is_on_time(@next_scan, due, interval)
     invariant not (has_bus_fault() or has_timeout() or has_cancel())
     invariant @readings.size > first and @readings[first].levels is not none
     invariant if is_clock_steady() { @readings[first].ended <= first_ended }
@@ -181,6 +191,12 @@ spec fn Scanner.has_reported_changes(self, start: Keypad) -> Bool {
   every pin: Pin {
     keypad.accounts_for(start.keys[pin].is_pressed, @is_pressed(pin), pin, events)
   }
+}
+
+// A scan at `time` is no later than it was `due`, or else within `interval` of this call's scans.
+spec fn is_on_time(time: MonotonicTime, due: MonotonicTime, interval: Duration) -> Bool {
+  time <= due
+    or (Scanner.scan called and any Clock.monotonic() returned now { time <= now + interval })
 }
 
 // At some point of this call, `time` hadn't come yet.
