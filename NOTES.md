@@ -5,10 +5,23 @@
 1. **What is a whole tap between two reads?** The spec says that no edge is dropped, and also that
    a key is reported pressed only after its pin has stayed low for the debounce time. A capture bit
    doesn't say how long the pin was low, so such a tap looks just like noise. It's reported as a
-   third kind of event, a blip, and never as a press.
+   third kind of event, a blip, and never as a press. So is a tap that one scan saw but that ended
+   before the next confirmed it. A missed interrupt can therefore cost a press: with the defaults,
+   a 40 ms tap is a blip one time in three, and one over 50 ms never is. A shorter default poll
+   interval would narrow that, for more bus traffic.
 2. **How can the next poll bring a key back in line, if a press needs the debounce time first?** The
    poll that finds an edge lasts until that time is over, and reads again. A pin that moves again
    during the poll is left to the next one.
+3. **Can the expander lose power by itself?** The scanner takes it to latch every change. If it
+   goes dark just after its capture was read, a tap in the outage gets no blip, and a key that was
+   pending can be pressed although it was lifted meanwhile. Counting every failed transfer as an
+   edge on every key would cover an outage that a transfer meets, for more blips and later presses.
+4. **Should a failed scan be tried again sooner than the poll interval?** A failed read can leave
+   the line asserted, so that no key interrupts until the timer's next scan. With the defaults, one
+   such failure can make a 65 ms tap a blip. With a 10 s interval, the keypad is deaf for 10 s. A
+   retry after the debounce time would mend that, but would try a dead bus more often.
+5. **Does the fake have to work from helpers and other tasks?** It doesn't, as README.md says. That
+   would need a second port to script it through, in place of `Expander.tap` and the like.
 
 ## Rules that must always hold
 

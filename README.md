@@ -2,7 +2,8 @@
 
 A Stet package that scans up to 16 keys behind a serial I/O expander, debounces them, and reports
 presses and releases. It listens for the expander's interrupt and also polls on a timer, so a missed
-interrupt only delays an edge. It comes with a fake expander for testing your keypad logic.
+interrupt only delays an edge, though a very short tap may then be a blip and not a press (see
+below). It comes with a fake expander for testing your keypad logic.
 
 ## Using it
 
@@ -31,6 +32,9 @@ fn watch_keys() {
 Call that inside `with Expander = …`, with your board's provider of the port. demo/board.stet is one
 to start from, and `stet run demo/main.stet -- '1111#2580#'` runs a door panel on it.
 
+Use just one `Scanner` for each expander, even if two would have different `pins`. Each read clears
+the edges of all sixteen, so two scanners would hide each other's bounce.
+
 | Call | What it does |
 |-|-|
 | `poll(report)` | Waits for an interrupt or the timer, scans, and goes on for up to the debounce time if it found edges. |
@@ -48,8 +52,9 @@ to start from, and `stet run demo/main.stet -- '1111#2580#'` runs a door panel o
 A **blip** says that a pin moved, or may have, and came to rest where it was. The expander doesn't
 record how long a pin was low, so a tap that ends before it's confirmed is a blip and not a press. A
 key is sure to be pressed if it's held still for longer than `debounce`, plus `poll_interval` if its
-interrupt is missed, plus the time of four scans. That assumes that the bus works and that you keep
-polling, so hand slow work to another task.
+interrupt is missed, plus the time of four scans. With the defaults, that's about 20 ms, or 50 ms
+after a missed interrupt. It assumes that you keep polling, so hand slow work to another task, and
+that the bus works. After a failed transfer, there may be no interrupt until the timer's next scan.
 
 ## The expander
 
@@ -87,6 +92,10 @@ test "a bouncy tap is one press, even if its interrupt is missed" with keyscan {
 
 keyscan.fakes describes each, and demo/door.tests uses them on a door's logic.
 
+- Script the fake on the test's own lines, and not in a helper or a closure. Poll it from the test's
+  own task, which includes the first function of a `tasks.all`. The compiler refuses the others.
+- `poll_for` returns no events if a poll fails. To test a bus fault, call `poll` yourself.
+
 ## What's proved
 
 These are proved of the `Scanner` that you call, for all sixteen pins, any settings and any answers
@@ -120,7 +129,8 @@ doesn't merge it into the keys.
 ### Where the proofs stop
 
 - They're about what the expander answered. That this is true of the real pins depends on the
-  expander latching every change, and on your provider keeping to the port's rules.
+  expander latching every change, which one that has lost power doesn't, on nothing else reading
+  its capture, and on your provider keeping to the port's rules.
 - Bringing keys back in line assumes that the monotonic clock never goes back.
 - The proofs about `poll` are checked with the demo's handler and provider, and not with yours. They
   follow each event as far as the one-line helper that calls your handler.
@@ -133,6 +143,7 @@ transfers. Nothing has run on real hardware.
 
 - That the rules hold of the pins themselves, and that the events reach your handler.
 - That a poll ends, even while a key chatters, and that an idle or dead bus isn't scanned too often.
+  A dead bus is still tried at each interrupt, so a line that stays asserted needs the pause above.
 - How soon events come, and their order from one scan to the next.
 - The fake itself: its waveforms to the millisecond, its interrupts and its faults.
 

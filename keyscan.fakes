@@ -195,7 +195,8 @@ pub FakeExpander is Expander {
 }
 
 // Polls until `time` has passed, and returns the events. The last poll is allowed to finish, so
-// this can take up to a poll interval and a debounce time longer.
+// this can take up to a poll interval and a debounce time longer. If a poll fails, so does this,
+// and the events so far aren't returned.
 pub fn poll_for(edit scanner: Scanner, time: Span) -> List<Event> fails ScanError {
   end = Clock.monotonic() + time
   var events = List<Event>()

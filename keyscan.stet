@@ -63,7 +63,8 @@ ScanError is Shown {
   }
 }
 
-// It's unique because a copy would take edges from the expander that the original never sees.
+// Use just one for each expander. It's unique because a second would take edges from the expander
+// that the first never sees.
 pub unique type Scanner {
   keypad: Keypad,
   poll_interval: PollInterval,
