@@ -44,3 +44,6 @@
 - A failed or malformed answer from the expander is `:bus_failed`. If the wait for the interrupt is
   malformed, `poll` fails at once, unless a scan was already due. Then it scans as usual.
 - The debounce time can be zero but not negative, and the poll interval has to be positive.
+- The fake's outage includes its start and not its end, and a transfer fails if it ends in that
+  time. Such a transfer counts toward `fail_transfers`. An interrupt that the host had noticed
+  before the outage still arrives.

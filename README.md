@@ -89,6 +89,7 @@ test "a bouncy tap is one press, even if its interrupt is missed" with keyscan {
 | Edges between two scans | `tap(pin, hold: 2ms)`, with its interrupt missed |
 | An edge between one scan's two reads | `change_between_reads(pin, :low)` |
 | Bus faults | `fail_transfers(count)`, and `lose_captures(count)`, which clears the register and then fails |
+| A loss of power | `lose_power(after: 20ms, length: 5ms)`, which clears the capture and the mask even if its length is zero |
 
 keyscan.fakes describes each, and demo/door.tests uses them on a door's logic.
 
@@ -145,7 +146,7 @@ transfers. Nothing has run on real hardware.
 - That a poll ends, even while a key chatters, and that an idle or dead bus isn't scanned too often.
   A dead bus is still tried at each interrupt, so a line that stays asserted needs the pause above.
 - How soon events come, and their order from one scan to the next.
-- The fake itself: its waveforms to the millisecond, its interrupts and its faults.
+- The fake itself: its waveforms to the millisecond, its interrupts, its faults and its outages.
 
 At run time, `Settings` is checked for a negative debounce time or a poll interval that isn't
 positive, unless the compiler can rule those out.

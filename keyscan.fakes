@@ -14,8 +14,10 @@ pub type Level = low | high
 // A time that can't be negative.
 pub type Span = Duration where it >= 0s
 
+type Effect = contact(Pin, Level) | outage(Span)
+
 // `number` is how many changes were scripted before this one.
-data Change { at: MonotonicTime, number: Int, pin: Pin, level: Level }
+data Change { at: MonotonicTime, number: Int, effect: Effect }
 
 // Changes at the same moment happen in the order in which they were scripted.
 fn comes_before(a: Change, b: Change) -> Bool { (a.at, a.number) < (b.at, b.number) }
@@ -34,6 +36,7 @@ pub type FakeExpander {
   interrupts_to_miss: Size = 0,
   transfers_to_fail: Size = 0,
   captures_to_lose: Size = 0,
+  dark_until: MonotonicTime = MonotonicTime.distant_past(),  // When the outages so far are over.
 
   // The changes to make as soon as the capture has next been read.
   between_reads: List<(Pin, Level)> = [],
@@ -100,6 +103,13 @@ pub fn FakeExpander.fail_transfers(edit self, count: Size = 1) { @transfers_to_f
 // The next `count` reads of the capture clear the register, and then fail.
 pub fn FakeExpander.lose_captures(edit self, count: Size = 1) { @captures_to_lose = count }
 
+// The expander loses power for `length`, which clears its capture and its mask even if that's zero.
+// Until it's over, nothing is latched, no interrupt is raised, and each transfer that ends fails.
+// The keys still move. Outages that overlap are one outage.
+pub fn FakeExpander.lose_power(edit self, after: Span = 0s, length: Span = 0s) {
+  @schedule(Clock.monotonic() + after, :outage(length))
+}
+
 fn FakeExpander.move_contact(
   edit self,
   pin: Pin,
@@ -111,26 +121,37 @@ fn FakeExpander.move_contact(
   start = Clock.monotonic() + after
   for step in 0..=2 * bounces {
     level = if step % 2 == 0 { to } else { from }
-    change = Change { at: start + @bounce_time * step, number: @changes_scripted, pin, level }
-    @script.push(change, comes_before)
-    @changes_scripted += 1
+    @schedule(start + @bounce_time * step, :contact(pin, level))
   }
+}
+
+fn FakeExpander.schedule(edit self, at: MonotonicTime, effect: Effect) {
+  @script.push(Change { at, number: @changes_scripted, effect }, comes_before)
+  @changes_scripted += 1
 }
 
 // Plays the script up to the present.
 fn FakeExpander.catch_up(edit self) {
   now = Clock.monotonic()
   while @script.peek() is some(change) and change.at <= now {
-    @set_level(change.pin, change.level)
+    match change.effect {
+      :contact(pin, level) => @set_level(pin, level, change.at)
+      :outage(length) => {
+        @capture = 0
+        @interrupt_mask = 0
+        @dark_until = max(@dark_until, change.at + length)
+      }
+    }
+
     @script.pop(comes_before)
   }
 }
 
-fn FakeExpander.set_level(edit self, pin: Pin, level: Level) {
+fn FakeExpander.set_level(edit self, pin: Pin, level: Level, at: MonotonicTime) {
   bit = u16(1 << pin)
   levels = if level is :high { @levels | bit } else { @levels & ~bit }
   was_asserted = @is_asserted()
-  @capture |= levels ^ @levels
+  if at >= @dark_until { @capture |= levels ^ @levels }
   @levels = levels
   @interrupt_if_newly_asserted(was_asserted)
 }
@@ -149,6 +170,11 @@ fn use_fault(edit count: Size) -> Bool {
   true
 }
 
+// Whether the transfer that's ending fails without reaching its register.
+fn FakeExpander.drops_transfer(edit self) -> Bool {
+  use_fault(edit @transfers_to_fail) or Clock.monotonic() < @dark_until
+}
+
 // Lets time pass. Returns false if the task was canceled or reached its deadline first.
 fn FakeExpander.pass_time(edit self, time: Duration) -> Bool {
   if tasks.sleep(time) is not :woke { return false }
@@ -159,21 +185,24 @@ fn FakeExpander.pass_time(edit self, time: Duration) -> Bool {
 pub FakeExpander is Expander {
   fn read_levels(edit self) -> Expander.read_levels {
     if not @pass_time(@transfer_time) { return :canceled }
-    if use_fault(edit @transfers_to_fail) { return :failed }
+    if @drops_transfer() { return :failed }
     :value(@levels)
   }
 
   fn read_capture(edit self) -> Expander.read_capture {
     if not @pass_time(@transfer_time) { return :canceled }
-    if use_fault(edit @transfers_to_fail) { return :failed }
+    if @drops_transfer() { return :failed }
     edges = replace(edit @capture, 0)
-    for (pin, level) in replace(edit @between_reads, []) { @set_level(pin, level) }
+    for (pin, level) in replace(edit @between_reads, []) {
+      @set_level(pin, level, Clock.monotonic())
+    }
+
     if use_fault(edit @captures_to_lose) { :failed } else { :value(edges) }
   }
 
   fn write_interrupt_mask(edit self, pins: u16) -> Expander.write_interrupt_mask {
     if not @pass_time(@transfer_time) { return :canceled }
-    if use_fault(edit @transfers_to_fail) { return :failed }
+    if @drops_transfer() { return :failed }
     was_asserted = @is_asserted()
     @interrupt_mask = pins
     @interrupt_if_newly_asserted(was_asserted)

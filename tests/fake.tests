@@ -218,6 +218,78 @@ test "a lost capture clears the register, and the other transfers still work" {
   expect Expander.read_capture() == :value(0)
 }
 
+test "an outage clears the capture and the mask, even if it has no length" {
+  sim.set_max_delay(0ms)
+  expect Expander.write_interrupt_mask(0b11) == :done
+  Expander.press(0)
+  Expander.lose_power(after: 1ms, length: each(0ms, 5ms))
+  Expander.press(1, after: 10ms)
+
+  // The host had noticed this interrupt before the power went.
+  _ = tasks.sleep(2ms)
+  expect timed_wait(20ms) == (:interrupt, 0ms)
+  expect timed_wait(20ms) == (:no_interrupt, 20ms)
+  expect Expander.read_capture() == :value(0b10) and Expander.read_levels() == :value(0xfffc)
+}
+
+test "in an outage the keys move, but every transfer fails and nothing is latched or raised" {
+  sim.set_max_delay(0ms)
+  expect Expander.write_interrupt_mask(0xffff) == :done
+  Expander.lose_power(length: 10ms)
+  Expander.tap(0, after: 1ms, hold: 2ms)
+  Expander.press(1, after: 5ms)
+  expect Expander.write_interrupt_mask(0xffff) == :failed
+  expect Expander.read_capture() == :failed and Expander.read_levels() == :failed
+  expect timed_wait(10ms) == (:no_interrupt, 10ms)
+  expect Expander.read_capture() == :value(0) and Expander.read_levels() == :value(0xfffd)
+}
+
+test "an outage and an edge at the same moment happen in the order in which they were scripted" {
+  Expander.press(0)
+  Expander.lose_power()
+  Expander.press(1)
+  expect Expander.read_capture() == :value(0b10)
+}
+
+test "a transfer fails if it ends in an outage, and counts as one of those that were to fail" {
+  sim.set_max_delay(0ms)
+  Expander.transfer_time = 5ms
+  Expander.lose_power(after: 4ms, length: 10ms)
+  Expander.fail_transfers(1)
+  expect Expander.read_levels() == :failed and Expander.read_levels() == :failed
+  expect Expander.read_levels() == :value(0xffff)
+}
+
+type Instant = Int where 0 <= it < 16
+data Outage { start: Instant, length: Instant }
+type Outages = List<Outage> where it.size <= 4
+
+test "the expander is dark just while any of its outages lasts, however they overlap" (
+  outages: Outages,
+  first_read: Instant,
+) {
+  sim.set_max_delay(0ms)
+  for Outage { start, length } in outages { Expander.lose_power(start * 1ms, length * 1ms) }
+
+  // Pin n goes low at n ms.
+  for pin in 0..16 { Expander.press(pin, after: pin * 1ms) }
+
+  var unread: u16 = 0
+  for now in 0..32 {
+    is_dark = outages.any(outage => outage.start <= now < outage.start + outage.length)
+    if outages.any(outage => outage.start == now) { unread = 0 }
+    if now < 16 and not is_dark { unread |= u16(1 << now) }
+    if now >= first_read {
+      expect Expander.read_capture()
+        == if is_dark { :failed } else { :value(replace(edit unread, 0)) }
+      expect Expander.read_levels()
+        == if is_dark { :failed } else { :value(u16.wrap(0xfffe << now)) }
+    }
+
+    _ = tasks.sleep(1ms)
+  }
+}
+
 test "a register is accessed at the end of its transfer" {
   sim.set_max_delay(0ms)
   start = Clock.monotonic()
