@@ -355,6 +355,15 @@ pub fn Scanner.scan(edit self) -> List<Event> fails ScanError uses Clock, Expand
     }
   }
 
+  // One failure doesn't leave the keypad deaf, and no run of them has the bus tried in a tight
+  // loop.
+  spec soonest = min(5ms, interval)
+  claim if fails {
+    scan_began() is some(began)
+      and @next_scan >= began + soonest
+      and (not old @is_set_up or @next_scan == began + soonest)
+  } except [Expander]
+
   // This comes first, so that a dead bus is tried at the poll interval and not in a tight loop.
   @next_scan = Clock.monotonic() + @poll_interval
 
@@ -376,6 +385,9 @@ pub fn Scanner.scan(edit self) -> List<Event> fails ScanError uses Clock, Expand
 
   events
 }
+
+// A scan begins by reading the clock.
+spec fn scan_began() -> MonotonicTime? { Clock.monotonic.calls.first()?.result }
 
 spec fn Scanner.is_pending(self, pin: Pin) -> Bool { @keypad.keys[pin].pending is not none }
 

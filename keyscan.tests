@@ -441,6 +441,77 @@ test "a dead bus is tried at the poll interval, and set up again when it's back"
   expect scanner.poll_once() == [:released(1)] and Expander.interrupt_mask == 0b10
 }
 
+type Transfer = mask | capture | levels
+type Mishap = failed | malformed | timed_out | canceled
+
+// A bus on which one of the transfers may go wrong. The others reach the fake.
+type FaultyBus { fault: (Transfer, Mishap)? }
+
+FaultyBus is Expander {
+  forward wait_for_interrupt
+
+  fn read_levels(self) -> Expander.read_levels {
+    some((:levels, mishap)) = @fault else return Expander.read_levels()
+    match mishap {
+      :failed => :failed
+      :malformed => :malformed
+      :timed_out => :timed_out
+      :canceled => :canceled
+    }
+  }
+
+  fn read_capture(self) -> Expander.read_capture {
+    some((:capture, mishap)) = @fault else return Expander.read_capture()
+    match mishap {
+      :failed => :failed
+      :malformed => :malformed
+      :timed_out => :timed_out
+      :canceled => :canceled
+    }
+  }
+
+  fn write_interrupt_mask(self, pins: u16) -> Expander.write_interrupt_mask {
+    some((:mask, mishap)) = @fault else return Expander.write_interrupt_mask(pins)
+    match mishap {
+      :failed => :failed
+      :malformed => :malformed
+      :timed_out => :timed_out
+      :canceled => :canceled
+    }
+  }
+}
+
+type Millis = Int where 0 <= it <= 700
+
+// A scan that's made `pause` after the one before, whether or not it's due.
+data Attempt { pause: Millis, fault: (Transfer, Mishap)? }
+
+test "each failure in a row doubles the time to the next scan, from 5 ms to the poll interval" (
+  attempts: List<Attempt>,
+  poll_interval: PollInterval,
+) {
+  use_exact_times()
+  Expander.transfer_time = 1ms
+
+  // With no keys, no debounce time can bring a scan forward.
+  var scanner = Scanner(Settings { pins: 0, poll_interval }), failures = 0
+  for Attempt { pause, fault } in attempts {
+    _ = tasks.sleep(pause * 1ms)
+    began = Clock.monotonic()
+    with Expander = FaultyBus { fault } {
+      failures = {
+        _ = scanner.scan()
+        0
+      } catch _ {
+        failures + 1
+      }
+    }
+
+    delay = if failures == 0 { poll_interval } else { 5ms * 2.pow(min(failures - 1, 62)) }
+    expect scanner.next_scan == began + min(delay, poll_interval)
+  }
+}
+
 test "a deadline at any point of a poll ends it, and loses no press" {
   var scanner = running_scanner(Settings { pins: 1 }), events = List<Event>()
   Expander.transfer_time = 2ms
