@@ -16,10 +16,6 @@
    goes dark just after its capture was read, a tap in the outage gets no blip, and a key that was
    pending can be pressed although it was lifted meanwhile. Counting every failed transfer as an
    edge on every key would cover an outage that a transfer meets, for more blips and later presses.
-4. **Should a failed scan be tried again sooner than the poll interval?** A failed read can leave
-   the line asserted, so that no key interrupts until the timer's next scan. With the defaults, one
-   such failure can make a 65 ms tap a blip. With a 10 s interval, the keypad is deaf for 10 s. A
-   retry after the debounce time would mend that, but would try a dead bus more often.
 5. **Does the fake have to work from helpers and other tasks?** It doesn't, as README.md says. That
    would need a second port to script it through, in place of `Expander.tap` and the like.
 
@@ -39,8 +35,10 @@
 - Keys are reported in the order in which the scanner saw them come to rest. Those that it first saw
   at rest in the same scan are in the order of their pins.
 - After a failed read of the capture, every key that hasn't changed gets a blip.
-- After a failed scan, `poll` tries again at the next interrupt or poll interval, and first writes
-  the interrupt mask again, in case the expander lost power.
+- After a scan that fails, for any reason, the next is due 5 ms after that scan began. Each further
+  failure in a row doubles that, up to the poll interval, and a successful scan sets it back. An
+  interrupt still starts a scan sooner. A wait that fails isn't a failed scan.
+- The scan after a failed one first writes the interrupt mask, in case the expander lost power.
 - A failed or malformed answer from the expander is `:bus_failed`. If the wait for the interrupt is
   malformed, `poll` fails at once, unless a scan was already due. Then it scans as usual.
 - The debounce time can be zero but not negative, and the poll interval has to be positive.

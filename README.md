@@ -54,7 +54,13 @@ record how long a pin was low, so a tap that ends before it's confirmed is a bli
 key is sure to be pressed if it's held still for longer than `debounce`, plus `poll_interval` if its
 interrupt is missed, plus the time of four scans. With the defaults, that's about 20 ms, or 50 ms
 after a missed interrupt. It assumes that you keep polling, so hand slow work to another task, and
-that the bus works. After a failed transfer, there may be no interrupt until the timer's next scan.
+that the bus works.
+
+## Bus faults and loss of power
+
+- After a scan that fails, for any reason, the next is due 5 ms after it began, or at an interrupt
+  if that's sooner. Each further failure in a row doubles that time, up to the poll interval.
+  `next_scan` gives it too.
 
 ## The expander
 
@@ -122,6 +128,8 @@ from the expander.
 - **Bus faults are reported.** `poll` and `scan` fail exactly when a transfer or a wait goes wrong,
   with the error for that fault. A broken wait doesn't count if a scan was already due. A failed
   scan settles no key, and the next one writes the interrupt mask before it reads.
+- **One failure doesn't leave the keypad deaf.** If a scan fails after one that succeeded, the next is
+  due 5 ms after it began, and no retry is due sooner. A shorter poll interval replaces the 5 ms.
 - The scanner's own code never panics.
 
 The compiler also refuses a copy of a `Scanner`, and any scanner code that reads the capture and
@@ -145,6 +153,7 @@ transfers. Nothing has run on real hardware.
 - That the rules hold of the pins themselves, and that the events reach your handler.
 - That a poll ends, even while a key chatters, and that an idle or dead bus isn't scanned too often.
   A dead bus is still tried at each interrupt, so a line that stays asserted needs the pause above.
+- That the time to a retry doubles with each failure in a row.
 - How soon events come, and their order from one scan to the next.
 - The fake itself: its waveforms to the millisecond, its interrupts, its faults and its outages.
 

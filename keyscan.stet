@@ -63,12 +63,18 @@ ScanError is Shown {
   }
 }
 
+// How soon a scan that failed is tried again, if it's the first failure in a row.
+const first_retry_delay = 5ms
+
 // Use just one for each expander. It's unique because a second would take edges from the expander
 // that the first never sees.
 pub unique type Scanner {
   keypad: Keypad,
   poll_interval: PollInterval,
   is_set_up: Bool = false,
+
+  // How soon to try again if the next scan fails, unless the poll interval is shorter.
+  retry_delay: Duration = first_retry_delay,
 
   // Every reading so far. Only proofs see it, and a build keeps none of them.
   readings: ProofOnly<List<Reading>> = proof_only([]),
@@ -80,6 +86,9 @@ pub unique type Scanner {
   claim every pin: Pin {
     history.explains(@readings, @keypad.wired, pin, @keypad.keys[pin])
   }
+
+  // Only failures make the delay longer, and nothing makes it shorter than it starts.
+  claim @retry_delay >= 5ms and (not @is_set_up or @retry_delay == 5ms)
 
   // The settings never change.
   claim every method {
@@ -364,8 +373,11 @@ pub fn Scanner.scan(edit self) -> List<Event> fails ScanError uses Clock, Expand
       and (not old @is_set_up or @next_scan == began + soonest)
   } except [Expander]
 
-  // This comes first, so that a dead bus is tried at the poll interval and not in a tight loop.
-  @next_scan = Clock.monotonic() + @poll_interval
+  // Until the scan has succeeded, the scanner is left as it has to be after a failure. A failed
+  // read can leave the interrupt line asserted, so the retry mustn't wait for an interrupt.
+  began = Clock.monotonic()
+  @next_scan = began + min(@retry_delay, @poll_interval)
+  if @retry_delay < @poll_interval { @retry_delay *= 2 }
 
   // An expander that stops answering may have lost power, and its interrupt mask with it.
   was_set_up = replace(edit @is_set_up, false)
@@ -379,6 +391,8 @@ pub fn Scanner.scan(edit self) -> List<Event> fails ScanError uses Clock, Expand
   // After an error the levels are unknown, so no key settled and there's no event to lose here.
   if error is some(reason) { fail reason }
   @is_set_up = true
+  @retry_delay = first_retry_delay
+  @next_scan = began + @poll_interval
   if @keypad.oldest_pending() is some(since) {
     @next_scan = min(@next_scan, since + @keypad.debounce)
   }

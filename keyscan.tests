@@ -425,7 +425,7 @@ test "a poll that fails keeps the events that it had reported, and what's pendin
   expect scanner.poll_once() == [:pressed(2)]
 }
 
-test "a dead bus is tried at the poll interval, and set up again when it's back" {
+test "a dead bus is tried less and less often, and set up again when it's back" {
   use_exact_times()
   var scanner = running_scanner(Settings { pins: 0b10 })
   Expander.press(1)
@@ -437,8 +437,17 @@ test "a dead bus is tried at the poll interval, and set up again when it's back"
   Expander.fail_transfers(10)
   start = Clock.monotonic()
   for _ in 0..10 { expect scanner.poll_once() fails :bus_failed }
-  expect Clock.monotonic() - start == 20ms + 9 * 30ms
+  expect Clock.monotonic() - start == 20ms + 5ms + 10ms + 20ms + 6 * 30ms
   expect scanner.poll_once() == [:released(1)] and Expander.interrupt_mask == 0b10
+}
+
+test "however long the bus stays dead, it's tried at the poll interval" {
+  use_exact_times()
+  poll_interval = each(1ms, 30ms, 10s, 1000h)
+  var scanner = running_scanner(Settings { poll_interval })
+  Expander.fail_transfers(200)
+  for _ in 0..200 { expect scanner.poll_once() fails :bus_failed }
+  expect scanner.next_scan == Clock.monotonic() + poll_interval
 }
 
 type Transfer = mask | capture | levels
