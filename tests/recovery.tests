@@ -25,6 +25,10 @@ fn Bench.hold(edit self, pin: Pin, from: Int, until: Int) {
   @fake.tap(pin, after: from * 1ms, hold: (until - from) * 1ms)
 }
 
+fn Bench.go_dark(edit self, from: Duration, until: Duration) {
+  @fake.lose_power(from, until - from)
+}
+
 Bench is Expander {
   fn read_levels(edit self) -> Expander.read_levels {
     with Expander = edit @fake { Expander.read_levels() }
@@ -73,4 +77,39 @@ test "one failed read doesn't cost a 65 ms tap its press" {
   bench.hold(3, 100, 165)
   bench.failing_captures = [122]
   expect bench.run(500) == [(152, :pressed(3)), (152, :blip(5)), (189, :released(3))]
+}
+
+test "a key that was lifted in an outage isn't pressed" {
+  var bench = Bench()
+  bench.hold(3, 100, 110)
+  bench.hold(3, 128, 140)
+  bench.fake.press(5, after: 105ms)
+
+  // The scan at 105 reads the capture, and then fails on the levels.
+  bench.go_dark(106.5ms, 130ms)
+  expect bench.run(500) == [(165, :blip(3)), (165, :pressed(5))]
+}
+
+test "a key that's low on both sides of an outage isn't taken to have been held" {
+  var bench = Bench()
+  bench.hold(3, 100, 110)
+  bench.hold(3, 128, 147)
+  bench.fake.press(5, after: 105ms)
+  bench.go_dark(106.5ms, 130ms)
+  expect bench.run(500) == [(165, :pressed(5)), (171, :blip(3))]
+}
+
+test "a tap in an outage that began between a scan's reads is a blip" {
+  var bench = Bench()
+  bench.go_dark(121.5ms, 149ms)
+  bench.hold(3, 125, 147)
+  expect bench.run(500) == [(180, :blip(3)), (180, :blip(5))]
+}
+
+test "an outage that only the mask's writes meet gives blips, and the retries then start afresh" {
+  var bench = Bench()
+  bench.go_dark(0ms, 140ms)
+  bench.failing_captures = [208]
+  expect bench.run(240) == [(180, :blip(3)), (180, :blip(5)), (238, :blip(3)), (238, :blip(5))]
+  expect bench.scans == [0, 5, 15, 35, 65, 95, 125, 155, 178, 208, 213, 236, 266]
 }
