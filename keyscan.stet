@@ -184,16 +184,18 @@ pub fn Scanner.poll(edit self, report: fn(Event)) fails ScanError uses Clock, Ex
 }
 
 // Each edge that was pending at the start, or has been read since, is pending or has been reported.
+// So is one that a failed transfer may have hidden.
 spec fn Scanner.has_kept_edges(self, start: Keypad) -> Bool {
   every pin: Pin {
-    if start.keys[pin].pending is not none or (is_set(start.wired, pin) and has_read_edge(pin)) {
+    if start.keys[pin].pending is not none or (is_set(start.wired, pin) and may_have_moved(pin)) {
       @is_pending(pin) or keypad.has_event(pin, reported(report_one.calls))
     }
   }
 }
 
-spec fn has_read_edge(pin: Pin) -> Bool {
-  any Expander.read_capture() returned answer { may_have_edge(answer, pin) }
+spec fn may_have_moved(pin: Pin) -> Bool {
+  has_failed_transfer()
+    or any Expander.read_capture() returned answer { may_have_edge(answer, pin) }
 }
 
 spec fn Scanner.has_reported_changes(self, start: Keypad) -> Bool {
@@ -272,6 +274,17 @@ pub fn Scanner.scan(edit self) -> List<Event> fails ScanError uses Clock, Expand
     every pin: Pin {
       if is_set(old @keypad.wired, pin) and may_have_edge(answer, pin) { @is_pending(pin) }
     }
+  }
+
+  // Any transfer that fails may hide an outage. Every key is then owed an event, and none is given
+  // until the bus has worked for the debounce time.
+  claim if has_failed_transfer() {
+    @adds_blind_reading_to(old @readings)
+      and every pin: Pin { not is_set(@keypad.wired, pin) or @is_pending(pin) }
+  } except [Expander]
+
+  claim if succeeds {
+    result.is_empty() or history.could_see_for(@readings, @keypad.debounce)
   }
 
   // What was pending stays so, unless this scan reports it.
@@ -417,6 +430,12 @@ spec fn Scanner.adds_reading_to(self, earlier: [Reading]) -> Bool {
     and any Clock.monotonic() returned now { now == @readings[earlier.size].ended }
 }
 
+spec fn Scanner.adds_blind_reading_to(self, earlier: [Reading]) -> Bool {
+  @readings.size == earlier.size + 1
+    and earlier.is_prefix_of(@readings)
+    and history.is_blind(@readings[earlier.size])
+}
+
 spec fn may_have_edge(answer: Expander.read_capture, pin: Pin) -> Bool {
   if answer is :value(edges) { is_set(edges, pin) } else { true }
 }
@@ -434,11 +453,14 @@ spec fn is_as_answered(reading: Reading) -> Bool {
     }
 }
 
-spec fn has_bus_fault() -> Bool {
+spec fn has_failed_transfer() -> Bool {
   Expander.read_capture returned :failed | :malformed
     or Expander.read_levels returned :failed | :malformed
     or Expander.write_interrupt_mask returned :failed | :malformed
-    or any Expander.wait_for_interrupt(limit) returned :malformed { limit > 0s }
+}
+
+spec fn has_bus_fault() -> Bool {
+  has_failed_transfer() or any Expander.wait_for_interrupt(limit) returned :malformed { limit > 0s }
 }
 
 spec fn has_timeout() -> Bool {

@@ -9,7 +9,10 @@ import tasks
 type Wire = Int where 0 <= it < 3
 type Millis = Int where 0 <= it <= 70
 type Few = Int where 0 <= it <= 3
-type Fault = miss_interrupts(Few) | fail_transfers(Few) | lose_captures(Few)
+type Fault = miss_interrupts(Few) | fail_transfers(Few) | lose_captures(Few) | lose_power(Outage)
+
+// It begins after `transfers` more have been made, and lasts `length` past the one that meets it.
+data Outage { transfers: Few, length: Millis }
 
 // Each toggle comes `wait` after the one before it, and each fault comes before one of the polls.
 data Toggle { wait: Millis, wire: Wire }
@@ -35,6 +38,20 @@ type Bus {
   fake: FakeExpander,
   stalls: Deque<Millis>,
   captured: MonotonicTime = MonotonicTime.distant_past(),
+  outage: Outage? = none,
+  dark_until: MonotonicTime = MonotonicTime.distant_past(),
+  failures: List<MonotonicTime> = [],  // When each transfer that failed did so.
+}
+
+fn Bus.begin_transfer(edit self) {
+  Outage { transfers, length } = @outage.take() else return
+  if transfers > 0 {
+    @outage = Outage { transfers: transfers - 1, length }
+  } else {
+    time = @fake.transfer_time + length * 1ms + 1us
+    @fake.lose_power(length: time)
+    @dark_until = max(@dark_until, Clock.monotonic() + time)
+  }
 }
 
 fn Bus.stall(edit self) {
@@ -46,21 +63,28 @@ fn Bus.stall(edit self) {
 Bus is Expander {
   fn read_levels(edit self) -> Expander.read_levels {
     @stall()
+    @begin_transfer()
     answer = with Expander = edit @fake { Expander.read_levels() }
+    if answer is :failed { @failures.push(Clock.monotonic()) }
     @stall()
     answer
   }
 
   fn read_capture(edit self) -> Expander.read_capture {
     @stall()
+    @begin_transfer()
     answer = with Expander = edit @fake { Expander.read_capture() }
+    if answer is :failed { @failures.push(Clock.monotonic()) }
     @captured = Clock.monotonic()
     @stall()
     answer
   }
 
   fn write_interrupt_mask(edit self, pins: u16) -> Expander.write_interrupt_mask {
-    with Expander = edit @fake { Expander.write_interrupt_mask(pins) }
+    @begin_transfer()
+    answer = with Expander = edit @fake { Expander.write_interrupt_mask(pins) }
+    if answer is :failed { @failures.push(Clock.monotonic()) }
+    answer
   }
 
   fn wait_for_interrupt(edit self, limit: Duration) -> Expander.wait_for_interrupt {
@@ -68,7 +92,12 @@ Bus is Expander {
   }
 }
 
-data Run { settings: Settings, stretches: List<Stretch>, reports: List<Report> }
+data Run {
+  settings: Settings,
+  stretches: List<Stretch>,
+  reports: List<Report>,
+  failures: List<MonotonicTime> = [],
+}
 
 fn script_pins(edit fake: FakeExpander, script: Script) -> List<Stretch> {
   var stretches = List.filled_by(3, wire => Stretch {
@@ -139,6 +168,7 @@ fn play(
       :miss_interrupts(count) => bus.fake.miss_interrupts(count)
       :fail_transfers(count) => bus.fake.fail_transfers(count)
       :lose_captures(count) => bus.fake.lose_captures(count)
+      :lose_power(outage) => bus.outage = outage
     }
 
     run.poll(edit scanner, edit bus)
@@ -146,8 +176,12 @@ fn play(
 
   bus.fake.fail_transfers(0)
   bus.fake.lose_captures(0)
-  while Clock.monotonic() <= end { run.poll(edit scanner, edit bus) }
+  while Clock.monotonic() <= max(end, bus.dark_until) or bus.outage is not none {
+    run.poll(edit scanner, edit bus)
+  }
+
   run.poll(edit scanner, edit bus)
+  run.failures = bus.failures
   run
 }
 
@@ -156,6 +190,15 @@ fn Run.expect_rules(self) {
   for stretch in @stretches {
     if stretch.from == MonotonicTime.distant_past() { continue }
     expect @reports.any(report => report.event.pin() == stretch.pin and report.at >= stretch.from)
+  }
+
+  // After a transfer has failed, every key gets an event, but none within the debounce time.
+  for failed in @failures {
+    later = @reports.filter(report => report.at > failed)
+    expect later.all(report => report.captured - failed >= @settings.debounce)
+    for stretch in @stretches[..3] {
+      expect @reports.any(report => report.event.pin() == stretch.pin and report.at >= failed)
+    }
   }
 
   var is_pressed = [false; 16]
