@@ -12,29 +12,30 @@
 2. **How can the next poll bring a key back in line, if a press needs the debounce time first?** The
    poll that finds an edge lasts until that time is over, and reads again. A pin that moves again
    during the poll is left to the next one.
-3. **Can the expander lose power by itself?** The scanner takes it to latch every change. If it
-   goes dark just after its capture was read, a tap in the outage gets no blip, and a key that was
-   pending can be pressed although it was lifted meanwhile. Counting every failed transfer as an
-   edge on every key would cover an outage that a transfer meets, for more blips and later presses.
 5. **Does the fake have to work from helpers and other tasks?** It doesn't, as README.md says. That
    would need a second port to script it through, in place of `Expander.tap` and the like.
 
 ## Rules that must always hold
 
 1. No edge is lost. Each one that was read is either in a reported event or still pending for its key.
-2. A key is reported pressed only after its pin has stayed low for the debounce time.
+2. A key is reported pressed or released only after its pin has been seen to keep still for the
+   debounce time, with no failed transfer in that time.
 3. Each key's presses and releases alternate, starting with a press.
 4. After a missed interrupt, the next poll brings every key's reported state back in line with its pin.
 5. A key that chatters or sticks never holds up the other keys.
+6. Once a transfer has failed, every key gets an event when the bus works again and its pin keeps
+   still, so no tap in that outage goes unmentioned.
 
 ## Other rules
 
 - Every key starts as released. One that's held from the start is pressed after the debounce time,
   and an edge that was captured before the first scan is reported like any other.
-- A release and a blip wait for the debounce time, as a press does.
+- A blip waits for the debounce time, as a press does.
 - Keys are reported in the order in which the scanner saw them come to rest. Those that it first saw
   at rest in the same scan are in the order of their pins.
-- After a failed read of the capture, every key that hasn't changed gets a blip.
+- A failed or malformed transfer, of the capture, the levels or the mask, counts as an edge on every
+  key. Its debounce time starts again once the bus answers, and a key that hasn't changed gets a
+  blip. A cancel or a deadline counts so only in the read of the capture, and a broken wait never.
 - After a scan that fails, for any reason, the next is due 5 ms after that scan began. Each further
   failure in a row doubles that, up to the poll interval, and a successful scan sets it back. An
   interrupt still starts a scan sooner. A wait that fails isn't a failed scan.

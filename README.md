@@ -58,6 +58,10 @@ that the bus works.
 
 ## Bus faults and loss of power
 
+- A failed or malformed transfer may mean that the expander lost power, so it counts as an edge on
+  every key. Each key's debounce time starts again once the bus answers, and a key that hasn't
+  changed gets a blip. Keys that were waiting to be reported then come in the order of their pins.
+  A cancel or a deadline does the same only if it cuts short the read of the capture.
 - After a scan that fails, for any reason, the next is due 5 ms after it began, or at an interrupt
   if that's sooner. Each further failure in a row doubles that time, up to the poll interval.
   `next_scan` gives it too.
@@ -109,14 +113,15 @@ These are proved of the `Scanner` that you call, for all sixteen pins, any setti
 from the expander.
 
 - **No edge is lost.** Every edge that a scan reads on a key's pin is then pending for that key, even
-  if the scan fails, and stays pending until a scan returns an event for it. If the capture's read
-  goes wrong, that counts as an edge on every key. `poll` passes on every event of its scans, once
-  and in order, even if it then fails.
+  if the scan fails, and stays pending until a scan returns an event for it. If any transfer
+  fails, or the capture's read is cut short, that counts as an edge on every key. `poll` passes on
+  every event of its scans, once and in order, even if it then fails.
 - **Presses and releases alternate.** Keys start as released, and a scan returns a press or a release
   exactly when the key's state changes.
 - **A press needs the debounce time that you set.** A key is pressed only if an earlier scan saw its
-  pin low, and no scan since saw it move or saw it high. The time counts from after that scan's
-  reads to before this one's, however long each transfer takes. Releases and blips wait likewise.
+  pin low, and no scan since saw it move, saw it high or had a transfer fail. The time counts from
+  after that scan's reads to before this one's, however long each transfer takes. Releases and
+  blips wait likewise.
 - **One poll brings the keys back in line.** When a poll succeeds, each key whose pin it saw keep
   still is reported as its pin is, with or without an interrupt. So is a key whose pin a successful
   `scan` has seen keep still for the debounce time. What the other pins do makes no difference.

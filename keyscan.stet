@@ -63,6 +63,10 @@ ScanError is Shown {
   }
 }
 
+// The edges that a failed transfer counts as. The expander may have lost power, and then it forgets
+// what it had captured and latches nothing.
+const every_edge: u16 = 0xffff
+
 // How soon a scan that failed is tried again, if it's the first failure in a row.
 const first_retry_delay = 5ms
 
@@ -320,13 +324,14 @@ pub fn Scanner.scan(edit self) -> List<Event> fails ScanError uses Clock, Expand
     }
   }
 
-  // It adds just the one reading that it makes to the history.
+  // It adds just the one reading that it makes to the history, or a blind one if the mask failed.
   claim read_registers.calls.size <= 1
   claim every read_registers() returned registers {
     @readings == old @readings + [registers.0.reading]
   }
 
-  claim read_registers called or (fails and @readings == old @readings)
+  claim read_registers called
+    or (fails and (has_failed_transfer() or @readings == old @readings)) except [Expander]
   claim if succeeds { @adds_reading_to(old @readings) } except [Expander]
 
   // A key has an event only once its pin has kept the reported level for the debounce time.
@@ -394,9 +399,8 @@ pub fn Scanner.scan(edit self) -> List<Event> fails ScanError uses Clock, Expand
 
   // An expander that stops answering may have lost power, and its interrupt mask with it.
   was_set_up = replace(edit @is_set_up, false)
-  if not was_set_up { write_interrupt_mask(@keypad.wired) }
-
-  (capture, error) = read_registers()
+  (capture, error) = if was_set_up { read_registers() } else { set_up_and_read(@keypad.wired) }
+  prove error is none or capture.reading.levels is none
   proof history.add_reading(@keypad, @readings, capture.reading)
   @readings = proof_only(@readings + [capture.reading])
   events = @keypad.merge(capture)
@@ -409,6 +413,10 @@ pub fn Scanner.scan(edit self) -> List<Event> fails ScanError uses Clock, Expand
   if @keypad.oldest_pending() is some(since) {
     @next_scan = min(@next_scan, since + @keypad.debounce)
   }
+
+  // A blind reading has an edge on every pin, so the level of any event was held since the last.
+  prove events.is_empty()
+    or held_level(@readings, events[0].pin(), @is_pressed(events[0].pin()), @keypad.debounce)
 
   events
 }
@@ -440,12 +448,13 @@ spec fn may_have_edge(answer: Expander.read_capture, pin: Pin) -> Bool {
   if answer is :value(edges) { is_set(edges, pin) } else { true }
 }
 
-// The reading has the expander's answers. A capture that went wrong counts as an edge on every pin,
-// and levels that went wrong are unknown.
+// The reading has the expander's answers. A capture that went wrong or any transfer that failed
+// counts as an edge on every pin, and levels that went wrong are unknown.
 spec fn is_as_answered(reading: Reading) -> Bool {
   Expander.read_capture called
     and (every Expander.read_capture() returned answer {
-      reading.edges == if answer is :value(edges) { edges } else { 0xffff }
+      reading.edges
+        == if answer is :value(edges) and not has_failed_transfer() { edges } else { 0xffff }
     })
     and match reading.levels {
       some(levels) => any Expander.read_levels() returned :value(bits) { bits == levels }
@@ -477,6 +486,18 @@ spec fn has_cancel() -> Bool {
     or Expander.wait_for_interrupt returned :canceled
 }
 
+// Writes the interrupt mask, and then reads. If the bus fails the write, the capture that's
+// returned stands for the edges that an outage may have hidden. A cancel or a deadline hides none.
+fn set_up_and_read(pins: u16) -> (Capture, ScanError?) fails ScanError {
+  write_interrupt_mask(pins) catch :bus_failed {
+    now = Clock.monotonic()
+    blind = Reading { edges: every_edge, levels: none, started: now, ended: now }
+    return (Capture(blind), ScanError.bus_failed)
+  }
+
+  read_registers()
+}
+
 // Reading the capture clears it, so this can't fail. It returns any error beside the capture.
 fn read_registers() -> (Capture, ScanError?) {
   // It reads the clock, the capture, the levels and the clock again, in that order. So however long
@@ -499,7 +520,7 @@ fn read_registers() -> (Capture, ScanError?) {
   started = Clock.monotonic()
 
   // If this read goes wrong, it may still have cleared the register, so any pin may have moved.
-  var edges: u16 = 0xffff, levels: u16? = none, error: ScanError? = none
+  var edges = every_edge, levels: u16? = none, error: ScanError? = none
   {
     // The capture comes first. A pin that moves between the two reads then has its edge in the next
     // capture and raises an interrupt. The other way round, a stale level would delay its key.
@@ -507,6 +528,7 @@ fn read_registers() -> (Capture, ScanError?) {
     levels = read_levels()
   } catch reason {
     error = reason
+    if reason is :bus_failed { edges = every_edge }
   }
 
   (Capture(Reading { edges, levels, started, ended: Clock.monotonic() }), error)

@@ -335,8 +335,10 @@ test "each way in which the levels' read can go wrong is reported, and isn't tak
   Expander.read_levels.answer_next(answer)
   expect scanner.poll_error() == error
 
-  // A guess of high would give key 0 a blip, and a guess of low would give the others one.
-  expect poll_for(edit scanner, 100ms) == [] and scanner.is_pressed(0)
+  // A failed transfer is an edge on every key. After a deadline or a cancel, a guess of high would
+  // give key 0 a blip, and a guess of low would give the others one.
+  blips = if error is :bus_failed { all_pins.map(pin => Event.blip(pin)) } else { [] }
+  expect poll_for(edit scanner, 100ms) == blips and scanner.is_pressed(0)
 }
 
 test "each way in which the mask's write can go wrong is reported, and it's written again" {
@@ -352,7 +354,9 @@ test "each way in which the mask's write can go wrong is reported, and it's writ
   Expander.write_interrupt_mask.answer_next(answer)
   expect scanner.poll_error() == error
   expect Expander.read_capture never called
-  expect scanner.poll_once() == [:pressed(2)] and Expander.interrupt_mask == 0b101
+  expect scanner.poll_once()
+    == if error is :bus_failed { [:blip(0), :pressed(2)] } else { [:pressed(2)] }
+  expect Expander.interrupt_mask == 0b101
 }
 
 test "each way in which the wait can go wrong is reported, and loses no edge" {
@@ -422,7 +426,8 @@ test "a poll that fails keeps the events that it had reported, and what's pendin
   }) fails :bus_failed
 
   expect events == [:pressed(1)]
-  expect scanner.poll_once() == [:pressed(2)]
+  expect scanner.poll_once()
+    == all_pins.map(pin => if pin == 2 { Event.pressed(2) } else { Event.blip(pin) })
 }
 
 test "a dead bus is tried less and less often, and set up again when it's back" {
@@ -545,10 +550,20 @@ test "a capture's edges are kept when the levels then can't be read" {
   var scanner = running_scanner()
   Expander.tap(1, hold: 1ms)
   Expander.press(2)
-  Expander.read_levels.answer_next(:failed)
-  expect scanner.scan_after(5ms) fails :bus_failed
+  (answer, error) = each(
+    (Expander.read_levels.failed, ScanError.bus_failed),
+    (Expander.read_levels.canceled, ScanError.canceled),
+  )
+
+  Expander.read_levels.answer_next(answer)
+  _ = tasks.sleep(5ms)
+  expect scanner.poll_error() == error
   expect Expander.capture == 0
-  expect poll_for(edit scanner, 100ms) == [:blip(1), :pressed(2)]
+
+  // Only the failed transfer counts as an edge on the other keys too.
+  moved = all_pins.filter(pin => error is :bus_failed or pin is 1 | 2)
+  expect poll_for(edit scanner, 100ms)
+    == moved.map(pin => if pin == 2 { Event.pressed(2) } else { Event.blip(pin) })
 }
 
 test "an edge between a scan's reads can't confirm a level that was never read" {
