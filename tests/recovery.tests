@@ -10,6 +10,7 @@ type Bench {
   start: MonotonicTime,
   failing_captures: List<Int> = [],  // A read that begins at one of these times doesn't arrive.
   scans: List<Int> = [],             // When each scan began.
+  mask_writes: List<Int> = [],       // When each write of the mask began.
 }
 
 fn Bench.new() -> Bench {
@@ -40,6 +41,7 @@ Bench is Expander {
   }
 
   fn write_interrupt_mask(edit self, pins: u16) -> Expander.write_interrupt_mask {
+    @mask_writes.push(@now())
     with Expander = edit @fake { Expander.write_interrupt_mask(pins) }
   }
 
@@ -112,4 +114,19 @@ test "an outage that only the mask's writes meet gives blips, and the retries th
   bench.failing_captures = [208]
   expect bench.run(240) == [(180, :blip(3)), (180, :blip(5)), (238, :blip(3)), (238, :blip(5))]
   expect bench.scans == [0, 5, 15, 35, 65, 95, 125, 155, 178, 208, 213, 236, 266]
+}
+
+test "the interrupts come back after a reset that no transfer meets" {
+  var bench = Bench()
+  bench.go_dark(20ms, 20ms)
+  bench.hold(3, 1512, 1542)
+  expect bench.run(2000) == [(1536, :pressed(3)), (1566, :released(3))]
+  expect bench.mask_writes == [0, 1020]
+}
+
+test "an idle keypad has its mask written each second, with no extra scan and no event" {
+  var bench = Bench()
+  expect bench.run(2500) == []
+  expect bench.scans == List.filled_by(85, index => index * 30)
+  expect bench.mask_writes == [0, 1020, 2040]
 }
