@@ -526,6 +526,29 @@ test "each failure in a row doubles the time to the next scan, from 5 ms to the 
   }
 }
 
+test "a scan writes the mask just if it's the first, follows a failure, or the mask is a second old" (
+  attempts: List<Attempt>,
+) {
+  use_exact_times()
+  var scanner = Scanner(), written: MonotonicTime? = none
+  for Attempt { pause, fault } in attempts {
+    _ = tasks.sleep(pause * 1ms)
+    began = Clock.monotonic()
+    is_due = written is not some(at) or began - at >= 1s
+    if is_due { written = began }
+
+    // A reset that the scanner can't see.
+    Expander.lose_power()
+    Expander.catch_up()
+    with Expander = FaultyBus { fault } {
+      _ = scanner.scan() catch _ { written = none }
+    }
+
+    expect Expander.interrupt_mask
+      == if is_due and fault is not some((:mask, _)) { 0xffff } else { 0 }
+  }
+}
+
 test "a deadline at any point of a poll ends it, and loses no press" {
   var scanner = running_scanner(Settings { pins: 1 }), events = List<Event>()
   Expander.transfer_time = 2ms

@@ -130,3 +130,28 @@ test "an idle keypad has its mask written each second, with no extra scan and no
   expect bench.scans == List.filled_by(85, index => index * 30)
   expect bench.mask_writes == [0, 1020, 2040]
 }
+
+type Millis = Int where 0 <= it <= 1500
+type Brief = Int where 0 <= it <= 70
+data Outage { start: Millis, length: Brief }
+type Outages = List<Outage> where it.size <= 3
+
+test "a second and a poll interval after any outages, a short tap is heard at once" (
+  outages: Outages,
+  poll_gap: Millis,
+  wait: Brief,
+) {
+  var bench = Bench(), power_is_back = 0
+  for Outage { start, length } in outages {
+    bench.go_dark(start * 1ms, (start + length) * 1ms)
+    power_is_back = max(power_is_back, start + length)
+  }
+
+  // A scan takes at most 3 ms, and an edge is reported within four of them and the debounce time.
+  poll_interval = poll_gap + 1
+  tap = power_is_back + 1000 + poll_interval + 3 + wait
+  bench.hold(3, tap, tap + 40)
+  events = bench.run(tap + 100, poll_interval * 1ms).filter(((at, _)) => at >= tap)
+  expect events.map(((_, event)) => event) == [:pressed(3), :released(3)]
+  expect events[0].0 <= tap + 32 and events[1].0 <= tap + 40 + 32
+}
