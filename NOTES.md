@@ -25,6 +25,7 @@
 5. A key that chatters or sticks never holds up the other keys.
 6. Once a transfer has failed, every key gets an event when the bus works again and its pin keeps
    still, so no tap in that outage goes unmentioned.
+7. On a bus with no faults and no outages, riding them out costs only the mask's write each second.
 
 ## Other rules
 
@@ -39,7 +40,8 @@
 - After a scan that fails, for any reason, the next is due 5 ms after that scan began. Each further
   failure in a row doubles that, up to the poll interval, and a successful scan sets it back. An
   interrupt still starts a scan sooner. A wait that fails isn't a failed scan.
-- The scan after a failed one first writes the interrupt mask, in case the expander lost power.
+- A scan first writes the interrupt mask if it's the first, follows a failed one, or begins a second
+  or more after the last that wrote it began. No extra scan is made for that.
 - A failed or malformed answer from the expander is `:bus_failed`. If the wait for the interrupt is
   malformed, `poll` fails at once, unless a scan was already due. Then it scans as usual.
 - The debounce time can be zero but not negative, and the poll interval has to be positive.

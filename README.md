@@ -65,6 +65,12 @@ that the bus works.
 - After a scan that fails, for any reason, the next is due 5 ms after it began, or at an interrupt
   if that's sooner. Each further failure in a row doubles that time, up to the poll interval.
   `next_scan` gives it too.
+- A loss of power clears the interrupt mask. So a scan first writes the mask if the one before it
+  failed, or if the mask was last written a second or more ago. No extra scan is made for that.
+- **The scanner can't know what the pins did in an outage that no transfer met.** A tap in it, or an
+  edge that hadn't been read when it began, can go unmentioned, and a key that moved and came back
+  can be taken to have kept still. There are then no interrupts for up to a second and a poll
+  interval, so a short tap can be a blip. The timer's scans still bring each key in line with its pin.
 
 ## The expander
 
@@ -135,6 +141,8 @@ from the expander.
   scan settles no key, and the next one writes the interrupt mask before it reads.
 - **One failure doesn't leave the keypad deaf.** If a scan fails after one that succeeded, the next is
   due 5 ms after it began, and no retry is due sooner. A shorter poll interval replaces the 5 ms.
+- **The mask is kept fresh.** A scan writes the keys' mask if it's the first, follows a failure, or
+  begins a second or more after the last that did. No other scan writes it.
 - The scanner's own code never panics.
 
 The compiler also refuses a copy of a `Scanner`, and any scanner code that reads the capture and

@@ -70,12 +70,19 @@ const every_edge: u16 = 0xffff
 // How soon a scan that failed is tried again, if it's the first failure in a row.
 const first_retry_delay = 5ms
 
+// A reset that no transfer meets clears the interrupt mask unseen, so it's written again this
+// often.
+const mask_lifetime = 1s
+
 // Use just one for each expander. It's unique because a second would take edges from the expander
 // that the first never sees.
 pub unique type Scanner {
   keypad: Keypad,
   poll_interval: PollInterval,
   is_set_up: Bool = false,
+
+  // When the last scan that wrote the interrupt mask began.
+  mask_written: MonotonicTime = MonotonicTime.distant_past(),
 
   // How soon to try again if the next scan fails, unless the poll interval is shorter.
   retry_delay: Duration = first_retry_delay,
@@ -371,6 +378,16 @@ pub fn Scanner.scan(edit self) -> List<Event> fails ScanError uses Clock, Expand
     old @is_set_up or Expander.write_interrupt_mask(old @keypad.wired) returned :done
   } except [Expander]
 
+  // So does a scan that begins a second or more after the last that did, and no other.
+  claim scan_began() is some(began)
+    and if not old @is_set_up or began - old @mask_written >= 1s {
+      @mask_written == began
+        and Expander.write_interrupt_mask called
+        and (fails or Expander.write_interrupt_mask(old @keypad.wired) returned :done)
+    } else {
+      @mask_written == old @mask_written and Expander.write_interrupt_mask never called
+    } except [Expander]
+
   // The next scan is due within the poll interval, and as soon as any key could settle.
   spec interval = old @poll_interval
   claim any Clock.monotonic() returned now { @next_scan <= now + interval } except [Expander]
@@ -399,7 +416,9 @@ pub fn Scanner.scan(edit self) -> List<Event> fails ScanError uses Clock, Expand
 
   // An expander that stops answering may have lost power, and its interrupt mask with it.
   was_set_up = replace(edit @is_set_up, false)
-  (capture, error) = if was_set_up { read_registers() } else { set_up_and_read(@keypad.wired) }
+  needs_mask = not was_set_up or began - @mask_written >= mask_lifetime
+  if needs_mask { @mask_written = began }
+  (capture, error) = if needs_mask { set_up_and_read(@keypad.wired) } else { read_registers() }
   prove error is none or capture.reading.levels is none
   proof history.add_reading(@keypad, @readings, capture.reading)
   @readings = proof_only(@readings + [capture.reading])
