@@ -455,10 +455,31 @@ test "however long the bus stays dead, it's tried at the poll interval" {
   expect scanner.next_scan == Clock.monotonic() + poll_interval
 }
 
+test "a canceled scan is tried again after 5 ms, but a wait that fails leaves the timer alone" {
+  use_exact_times()
+  var scanner = running_scanner()
+  Expander.wait_for_interrupt.answer_next(each(:malformed, :timed_out, :canceled))
+  expect scanner.poll_error() is not none and scanner.next_scan == Clock.monotonic() + 30ms
+  Expander.read_levels.answer_next(:canceled)
+  expect scanner.scan() fails :canceled
+  expect scanner.next_scan == Clock.monotonic() + 5ms
+}
+
+test "an interrupt starts a scan before the retry is due" {
+  use_exact_times()
+  var scanner = running_scanner(Settings { pins: 1 })
+  Expander.fail_transfers()
+  expect scanner.scan() fails :bus_failed
+  Expander.press(0, after: 2ms)
+  expect scanner.timeline(1ms) == [(22ms, :pressed(0))]
+}
+
 type Transfer = mask | capture | levels
 type Mishap = failed | malformed | timed_out | canceled
 
-// A bus on which one of the transfers may go wrong. The others reach the fake.
+// A bus on which one of the transfers may go wrong. The others reach the fake. Stet turns a
+// provider's `:canceled` into `:timed_out` unless the task was canceled, so a test has to use
+// `answer_next` to be sure of a cancel.
 type FaultyBus { fault: (Transfer, Mishap)? }
 
 FaultyBus is Expander {
