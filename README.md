@@ -151,8 +151,8 @@ doesn't merge it into the keys.
 ### Where the proofs stop
 
 - They're about what the expander answered. That this is true of the real pins depends on the
-  expander latching every change, which one that has lost power doesn't, on nothing else reading
-  its capture, and on your provider keeping to the port's rules.
+  expander latching every change unless a transfer fails, on nothing else reading its capture, and
+  on your provider keeping to the port's rules. An outage that no transfer met breaks the first.
 - Bringing keys back in line assumes that the monotonic clock never goes back.
 - The proofs about `poll` are checked with the demo's handler and provider, and not with yours. They
   follow each event as far as the one-line helper that calls your handler.
@@ -160,13 +160,14 @@ doesn't merge it into the keys.
 
 ## What's only tested
 
-These are tested on the fake, with examples and with generated waveforms, faults and uneven
-transfers. Nothing has run on real hardware.
+These are tested on the fake, with examples and with generated waveforms, faults, outages and
+uneven transfers. Nothing has run on real hardware.
 
 - That the rules hold of the pins themselves, and that the events reach your handler.
 - That a poll ends, even while a key chatters, and that an idle or dead bus isn't scanned too often.
   A dead bus is still tried at each interrupt, so a line that stays asserted needs the pause above.
 - That the time to a retry doubles with each failure in a row.
+- That the interrupts come back after an outage that no transfer met.
 - How soon events come, and their order from one scan to the next.
 - The fake itself: its waveforms to the millisecond, its interrupts, its faults and its outages.
 
