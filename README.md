@@ -139,10 +139,10 @@ from the expander.
 - **Bus faults are reported.** `poll` and `scan` fail exactly when a transfer or a wait goes wrong,
   with the error for that fault. A broken wait doesn't count if a scan was already due. A failed
   scan settles no key, and the next one writes the interrupt mask before it reads.
-- **One failure doesn't leave the keypad deaf.** If a scan fails after one that succeeded, the next is
-  due 5 ms after it began, and no retry is due sooner. A shorter poll interval replaces the 5 ms.
-- **The mask is kept fresh.** A scan writes the keys' mask if it's the first, follows a failure, or
-  begins a second or more after the last that did. No other scan writes it.
+- **One failure doesn't leave the keypad deaf.** If `scan` fails after one that succeeded, the next
+  is due 5 ms after it began. It never makes a retry due sooner, unless the poll interval is shorter.
+- **The mask is kept fresh.** `scan` writes the keys' mask before it reads if it's the first, follows
+  a failure, or begins a second or more after the last that did. No other scan writes it.
 - The scanner's own code never panics.
 
 The compiler also refuses a copy of a `Scanner`, and any scanner code that reads the capture and
@@ -166,7 +166,8 @@ uneven transfers. Nothing has run on real hardware.
 - That the rules hold of the pins themselves, and that the events reach your handler.
 - That a poll ends, even while a key chatters, and that an idle or dead bus isn't scanned too often.
   A dead bus is still tried at each interrupt, so a line that stays asserted needs the pause above.
-- That the time to a retry doubles with each failure in a row.
+- That the time to a retry doubles with each failure in a row, and that `poll` keeps to `scan`'s
+  times for retries and for the mask.
 - That the interrupts come back after an outage that no transfer met.
 - How soon events come, and their order from one scan to the next.
 - The fake itself: its waveforms to the millisecond, its interrupts, its faults and its outages.

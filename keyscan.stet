@@ -114,7 +114,7 @@ pub fn Scanner.new(settings: Settings = Settings {}) -> Scanner {
     and result.keypad.debounce == settings.debounce
     and result.poll_interval == settings.poll_interval
 
-  claim result.readings.is_empty()
+  claim result.readings.is_empty() and not result.is_set_up
   claim every pin: Pin { not result.is_pressed(pin) and not result.is_pending(pin) }
 
   Scanner {
@@ -379,6 +379,9 @@ pub fn Scanner.scan(edit self) -> List<Event> fails ScanError uses Clock, Expand
   } except [Expander]
 
   // So does a scan that begins a second or more after the last that did, and no other.
+  claim before Expander.write_interrupt_mask(_) { Expander.read_capture never called } except [
+    Expander,
+  ]
   claim scan_began() is some(began)
     and if not old @is_set_up or began - old @mask_written >= 1s {
       @mask_written == began
