@@ -1,68 +1,12 @@
 // How the scanner rides out bus faults and a loss of power, to the millisecond. Times are in ms
 // from the first poll, pins 3 and 5 have keys, and each transfer takes 1 ms.
 
-import keyscan { Event, Expander, FakeExpander, Pin, PollInterval, Scanner, Settings }
-import sim
+import keyscan { Event, PollInterval, Scanner, Settings }
+import ./bench { Bench }
 
-// The fake, with a record of what the scanner does to it.
-type Bench {
-  fake: FakeExpander,
-  start: MonotonicTime,
-  failing_captures: List<Int> = [],  // A read that begins at one of these times doesn't arrive.
-  scans: List<Int> = [],             // When each scan began.
-  mask_writes: List<Int> = [],       // When each write of the mask began.
-}
-
-fn Bench.new() -> Bench {
-  sim.set_max_delay(0ms)
-  var fake = FakeExpander.new()
-  fake.transfer_time = 1ms
-  Bench { fake, start: Clock.monotonic() }
-}
-
-fn Bench.now(self) -> Int { (Clock.monotonic() - @start).ms() }
-
-fn Bench.hold(edit self, pin: Pin, from: Int, until: Int) {
-  @fake.tap(pin, after: from * 1ms, hold: (until - from) * 1ms)
-}
-
-fn Bench.go_dark(edit self, from: Duration, until: Duration) {
-  @fake.lose_power(from, until - from)
-}
-
-Bench is Expander {
-  fn read_levels(edit self) -> Expander.read_levels {
-    with Expander = edit @fake { Expander.read_levels() }
-  }
-
-  fn read_capture(edit self) -> Expander.read_capture {
-    if @failing_captures.has(@now()) { @fake.fail_transfers() }
-    with Expander = edit @fake { Expander.read_capture() }
-  }
-
-  fn write_interrupt_mask(edit self, pins: u16) -> Expander.write_interrupt_mask {
-    @mask_writes.push(@now())
-    with Expander = edit @fake { Expander.write_interrupt_mask(pins) }
-  }
-
-  // In a poll, a scan follows each wait.
-  fn wait_for_interrupt(edit self, limit: Duration) -> Expander.wait_for_interrupt {
-    answer = with Expander = edit @fake { Expander.wait_for_interrupt(limit) }
-    @scans.push(@now())
-    answer
-  }
-}
-
-// Polls until `end`, and again at once after a failure. Returns each event with its time.
 fn Bench.run(edit self, end: Int, poll_interval: PollInterval = 30ms) -> List<(Int, Event)> {
-  var scanner = Scanner(Settings { pins: 0b10_1000, poll_interval }), events = List<(Int, Event)>()
-  with Expander = edit self {
-    while Expander.now() < end {
-      scanner.poll(event => events.push((Expander.now(), event))) catch :bus_failed {}
-    }
-  }
-
-  events
+  var scanner = Scanner(Settings { pins: 0b10_1000, poll_interval })
+  @poll_until(edit scanner, end)
 }
 
 test "one failed read doesn't leave the keypad deaf for a long poll interval" {
