@@ -9,12 +9,15 @@ must not panic
 
 import ./history { held_level, is_in_order, is_set, kept_level }
 import ./keypad { Capture, Keypad, Reading }
+import ./timers { Timers, Timing }
 
 // One of the expander's pins, from 0 to 15.
 pub type Pin = keypad.Pin
 
 // `:pressed(pin)`, `:released(pin)` or `:blip(pin)`. A blip says that a pin moved, or may have, and
 // came to rest where it was before.
+//
+// `:long_press(pin)` only comes if its setting is on.
 pub type Event = keypad.Event
 
 // The bus to one expander, which your board provides. Bit n of each register is for pin n.
@@ -43,11 +46,15 @@ claim never uses Expander.read_capture except [read_registers]
 
 pub type DebounceTime = Duration where it >= 0s
 pub type PollInterval = Duration where it > 0s
+pub type PositiveTime = timers.PositiveTime
 
 pub data Settings {
   pins: u16 = 0xffff,  // Bit n is set if pin n has a key.
   debounce: DebounceTime = 20ms,
   poll_interval: PollInterval = 30ms,  // The longest time from one scan to the next.
+
+  // How long a key has to be held for a long press.
+  long_press_time: PositiveTime? = none,
 }
 
 // The scanner can still be used after any of these, and has lost no edge.
@@ -78,8 +85,12 @@ const mask_lifetime = 1s
 // that the first never sees.
 pub unique type Scanner {
   keypad: Keypad,
+  timers: Timers,
   poll_interval: PollInterval,
-  is_set_up: Bool = false,
+  is_set_up: Bool = false,  // The last scan succeeded.
+
+  // When the last scan that succeeded began.
+  last_success: MonotonicTime = MonotonicTime.distant_past(),
 
   // When the last scan that wrote the interrupt mask began.
   mask_written: MonotonicTime = MonotonicTime.distant_past(),
@@ -119,6 +130,7 @@ pub fn Scanner.new(settings: Settings = Settings {}) -> Scanner {
 
   Scanner {
     keypad: Keypad(settings.pins, settings.debounce),
+    timers: Timers(Timing { long_press: settings.long_press_time }),
     poll_interval: settings.poll_interval,
   }
 }
@@ -277,8 +289,9 @@ fn Scanner.wait_and_scan(edit self) -> List<Event> {
   }
 }
 
-// Reads the expander once, and returns the events of the keys that have settled. It's for a program
-// with an event loop of its own, which has to call it on each interrupt and at `next_scan`.
+// Reads the expander once, and returns the events of the keys that have settled, and then the timed
+// events that are due. It's for a program with an event loop of its own, which has to call it on
+// each interrupt and at `next_scan`.
 pub fn Scanner.scan(edit self) -> List<Event> fails ScanError uses Clock, Expander {
   // Every edge that's read is then pending for its key, even if the scan fails.
   claim every Expander.read_capture() returned answer {
@@ -425,13 +438,20 @@ pub fn Scanner.scan(edit self) -> List<Event> fails ScanError uses Clock, Expand
   prove error is none or capture.reading.levels is none
   proof history.add_reading(@keypad, @readings, capture.reading)
   @readings = proof_only(@readings + [capture.reading])
+  keys_before = @keypad.keys
   events = @keypad.merge(capture)
 
   // After an error the levels are unknown, so no key settled and there's no event to lose here.
   if error is some(reason) { fail reason }
   @is_set_up = true
   @retry_delay = first_retry_delay
-  @next_scan = began + @poll_interval
+
+  // The time around a failed scan doesn't count, since the keys weren't watched in it.
+  elapsed = if was_set_up { began - @last_success } else { 0s }
+  @last_success = began
+  timed = @timers.advance(keys_before, @keypad.keys, elapsed)
+
+  @next_scan = began + min(@poll_interval, @timers.time_to_next(@keypad.keys) else @poll_interval)
   if @keypad.oldest_pending() is some(since) {
     @next_scan = min(@next_scan, since + @keypad.debounce)
   }
@@ -440,7 +460,7 @@ pub fn Scanner.scan(edit self) -> List<Event> fails ScanError uses Clock, Expand
   prove events.is_empty()
     or held_level(@readings, events[0].pin(), @is_pressed(events[0].pin()), @keypad.debounce)
 
-  events
+  events + timed
 }
 
 // A scan begins by reading the clock.

@@ -208,6 +208,7 @@ fn Run.expect_rules(self) {
       :pressed(_) => expect not replace(edit is_pressed[pin], true)
       :released(_) => expect replace(edit is_pressed[pin], false)
       :blip(_) => {}
+      else => panic("{event} is turned off")
     }
 
     // When the capture was read, the pin had held the reported level for the debounce time.

@@ -1,0 +1,89 @@
+// Times how long each key has been held. Nothing here touches the bus or the clock.
+
+must not panic
+
+import ./debounce { Key }
+import ./keypad { Event, Pin, pin_count }
+
+pub type PositiveTime = Duration where it > 0s
+
+// When each timed event comes, or none if it's turned off.
+pub data Timing { long_press: PositiveTime? = none }
+
+// A key's present press. `time` leaves out any part of it that the scanner can't vouch for.
+pub data Hold {
+  time: Duration = 0s,
+  last_given: Duration? = none,  // What `time` was at the long press.
+}
+
+// The held time at which the key's long press is due, if it still has one to come.
+fn Hold.next_action(self, timing: Timing) -> Duration? {
+  if @last_given is none { timing.long_press } else { none }
+}
+
+// Adds to the held time, and returns the event that's then due.
+fn Hold.grow(edit self, elapsed: Duration, pin: Pin, timing: Timing) -> Event? {
+  @time += elapsed
+  if not has_reached(@time, @next_action(timing)) { return none }
+  @last_given = @time
+  :long_press(pin)
+}
+
+fn has_reached(time: Duration, due: Duration?) -> Bool { due is some(limit) and time >= limit }
+
+fn is_held(key: Key) -> Bool { key.is_pressed and key.pending is none }
+
+pub data Timer { hold: Hold = Hold {} }
+
+// What a successful scan did to one key. `elapsed` is the time since the scan before it began, or
+// zero if that one failed.
+data Change { was: Key, now: Key, elapsed: Duration }
+
+data Tick { timer: Timer, event: Event? }
+
+// Returns the timer as it is after a successful scan, and what to report of it.
+fn Timer.step(self, change: Change, pin: Pin, timing: Timing) -> Tick {
+  Change { was, now, elapsed } = change
+  var hold = if now.is_pressed { @hold } else { Hold {} }
+  event = if is_held(was) and is_held(now) { hold.grow(elapsed, pin, timing) } else { none }
+  Tick { timer: Timer { hold }, event }
+}
+
+pub type Timers { pub readonly timing: Timing, pub readonly keys: [Timer; pin_count] }
+
+pub fn Timers.new(timing: Timing) -> Timers { Timers { timing, keys: [Timer {}; pin_count] } }
+
+// Takes in a successful scan, and returns the events that are due, in the order of their pins.
+pub fn Timers.advance(
+  edit self,
+  was: [Key; pin_count],
+  now: [Key; pin_count],
+  elapsed: Duration,
+) -> List<Event> {
+  var events = List<Event>()
+  for pin in 0..pin_count {
+    tick = @keys[pin].step(Change { was: was[pin], now: now[pin], elapsed }, pin, @timing)
+    @keys[pin] = tick.timer
+    if tick.event is some(event) { events.push(event) }
+  }
+
+  events
+}
+
+// How much longer the keys have to be held until one has an event, or none if no held key has one
+// to come.
+pub fn Timers.time_to_next(self, keys: [Key; pin_count]) -> Duration? {
+  var soonest: Duration? = none
+  for pin in 0..pin_count {
+    hold = @keys[pin].hold
+    if is_held(keys[pin]) and hold.next_action(@timing) is some(due) {
+      soonest = sooner(soonest, due - hold.time)
+    }
+  }
+
+  soonest
+}
+
+fn sooner(first: Duration?, second: Duration?) -> Duration? {
+  if first is some(a) and second is some(b) { min(a, b) } else { first else second }
+}
