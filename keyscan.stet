@@ -17,7 +17,7 @@ pub type Pin = keypad.Pin
 // `:pressed(pin)`, `:released(pin)` or `:blip(pin)`. A blip says that a pin moved, or may have, and
 // came to rest where it was before.
 //
-// `:long_press(pin)` only comes if its setting is on.
+// `:long_press(pin)` and `:repeat(pin)` each come only if their setting is on.
 pub type Event = keypad.Event
 
 // The bus to one expander, which your board provides. Bit n of each register is for pin n.
@@ -48,13 +48,18 @@ pub type DebounceTime = Duration where it >= 0s
 pub type PollInterval = Duration where it > 0s
 pub type PositiveTime = timers.PositiveTime
 
+// `Repeat { pins, delay, interval }`. Bit n of `pins` is set if the key on pin n repeats. It first
+// does so once it has been held for `delay`, and then after each further `interval`.
+pub type Repeat = timers.Repeat
+
 pub data Settings {
   pins: u16 = 0xffff,  // Bit n is set if pin n has a key.
   debounce: DebounceTime = 20ms,
   poll_interval: PollInterval = 30ms,  // The longest time from one scan to the next.
 
-  // How long a key has to be held for a long press.
+  // How long a key has to be held for a long press. A key that repeats gets none.
   long_press_time: PositiveTime? = none,
+  repeat: Repeat? = none,
 }
 
 // The scanner can still be used after any of these, and has lost no edge.
@@ -130,7 +135,7 @@ pub fn Scanner.new(settings: Settings = Settings {}) -> Scanner {
 
   Scanner {
     keypad: Keypad(settings.pins, settings.debounce),
-    timers: Timers(Timing { long_press: settings.long_press_time }),
+    timers: Timers(Timing { long_press: settings.long_press_time, repeat: settings.repeat }),
     poll_interval: settings.poll_interval,
   }
 }

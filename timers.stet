@@ -3,30 +3,42 @@
 must not panic
 
 import ./debounce { Key }
-import ./keypad { Event, Pin, pin_count }
+import ./keypad { Event, Pin, has_pin, pin_count }
 
 pub type PositiveTime = Duration where it > 0s
 
+// Bit n of `pins` is set if the key on pin n repeats.
+pub data Repeat { pins: u16, delay: PositiveTime, interval: PositiveTime }
+
 // When each timed event comes, or none if it's turned off.
-pub data Timing { long_press: PositiveTime? = none }
+pub data Timing { long_press: PositiveTime?, repeat: Repeat? }
+
+fn Timing.repeat_of(self, pin: Pin) -> Repeat? {
+  if @repeat is some(repeat) and has_pin(repeat.pins, pin) { repeat } else { none }
+}
 
 // A key's present press. `time` leaves out any part of it that the scanner can't vouch for.
 pub data Hold {
   time: Duration = 0s,
-  last_given: Duration? = none,  // What `time` was at the long press.
+  last_given: Duration? = none,  // What `time` was at the long press, or the latest repeat.
 }
 
-// The held time at which the key's long press is due, if it still has one to come.
-fn Hold.next_action(self, timing: Timing) -> Duration? {
+// The held time at which the key's long press or next repeat is due, if it has one to come.
+fn Hold.next_action(self, pin: Pin, timing: Timing) -> Duration? {
+  if timing.repeat_of(pin) is some(repeat) {
+    // Counting from when the last was given, and not from when it was due, rules out a burst.
+    return if @last_given is some(last) { last + repeat.interval } else { repeat.delay }
+  }
+
   if @last_given is none { timing.long_press } else { none }
 }
 
 // Adds to the held time, and returns the event that's then due.
 fn Hold.grow(edit self, elapsed: Duration, pin: Pin, timing: Timing) -> Event? {
   @time += elapsed
-  if not has_reached(@time, @next_action(timing)) { return none }
+  if not has_reached(@time, @next_action(pin, timing)) { return none }
   @last_given = @time
-  :long_press(pin)
+  if timing.repeat_of(pin) is none { :long_press(pin) } else { :repeat(pin) }
 }
 
 fn has_reached(time: Duration, due: Duration?) -> Bool { due is some(limit) and time >= limit }
@@ -76,7 +88,7 @@ pub fn Timers.time_to_next(self, keys: [Key; pin_count]) -> Duration? {
   var soonest: Duration? = none
   for pin in 0..pin_count {
     hold = @keys[pin].hold
-    if is_held(keys[pin]) and hold.next_action(@timing) is some(due) {
+    if is_held(keys[pin]) and hold.next_action(pin, @timing) is some(due) {
       soonest = sooner(soonest, due - hold.time)
     }
   }

@@ -1,11 +1,15 @@
 // The events that come from timing a key, to the millisecond. Times are in ms from the first poll,
 // pins 3 and 5 have keys, and each transfer takes 1 ms.
 
-import keyscan { Event, Expander, PositiveTime, Scanner, Settings }
+import keyscan { Event, Expander, PositiveTime, Repeat, Scanner, Settings }
 import tasks
 import ./bench { Bench }
 
-const settings = Settings { pins: 0b10_1000, long_press_time: 500ms }
+const settings = Settings {
+  pins: 0b10_1000,
+  long_press_time: 500ms,
+  repeat: Repeat { pins: 0b10_0000, delay: 300ms, interval: 100ms },
+}
 
 fn Bench.run(edit self, end: Int, chosen: Settings = settings) -> List<(Int, Event)> {
   var scanner = Scanner(chosen)
@@ -83,6 +87,76 @@ test "a canceled scan pauses the held time though it unsettles no key, and a fai
 
   expect bench.poll_until(edit scanner, 2000)
     == [(if is_in_scan { 659 } else { 624 }, :long_press(3)), (724, :released(3))]
+}
+
+test "a key that repeats gets no long press, and each press starts with the delay" {
+  var bench = Bench()
+  bench.hold(5, 100, 750)
+  bench.hold(5, 800, 1150)
+
+  // With the long interval, the last repeat's scan is also the one that writes the mask again.
+  (poll_interval, last_repeat) = each((30ms, 1124), (10s, 1125))
+  expect bench.run(2000, Settings { ..settings, poll_interval }) == [
+    (124, :pressed(5)),
+    (424, :repeat(5)),
+    (524, :repeat(5)),
+    (624, :repeat(5)),
+    (724, :repeat(5)),
+    (774, :released(5)),
+    (824, :pressed(5)),
+    (last_repeat, :repeat(5)),
+    (1174, :released(5)),
+  ]
+}
+
+test "nothing repeats once the finger has lifted, even if that interrupt is missed" {
+  var bench = Bench(), scanner = Scanner(settings)
+  bench.hold(5, 100, 520)
+  expect bench.poll_until(edit scanner, 400) == [(124, :pressed(5)), (424, :repeat(5))]
+  bench.fake.miss_interrupts(1)
+  expect bench.poll_until(edit scanner, 2000) == [(546, :released(5))]
+  expect bench.scans.has(522) and not bench.scans.has(520)
+}
+
+test "an outage pauses the held time, and nothing repeats on a dead bus" {
+  var bench = Bench()
+  bench.hold(3, 100, 2300)
+  bench.hold(5, 100, 1000)
+  bench.go_dark(440ms, 2000ms)
+  expect bench.run(3000) == [
+    (124, :pressed(3)),
+    (124, :pressed(5)),
+    (424, :repeat(5)),
+    (2042, :blip(3)),
+    (2042, :released(5)),
+    (2242, :long_press(3)),
+    (2324, :released(3)),
+  ]
+}
+
+// The events of a user's own loop, and when it was told to scan next after each of its scans.
+data OwnLoop { events: List<(Int, Event)> = [], due: List<Int> = [] }
+
+// Scans only at the given times, with a poll interval of 10 s.
+fn Bench.scan_at(edit self, times: [Int]) -> OwnLoop {
+  var scanner = Scanner(Settings { ..settings, poll_interval: 10s }), own = OwnLoop {}
+  start = Clock.monotonic()
+  for time in times {
+    _ = tasks.sleep((time - @now()) * 1ms)
+    events = with Expander = edit self { scanner.scan() }
+    for event in events { own.events.push((@now(), event)) }
+    own.due.push((scanner.next_scan - start).ms())
+  }
+
+  own
+}
+
+test "a late scan gives one repeat, and a user's own loop is told when the next is due" {
+  var bench = Bench()
+  bench.fake.press(5, after: 100ms)
+  own = bench.scan_at([0, 100, 122, 700, 750, 800])
+  expect own.events == [(124, :pressed(5)), (702, :repeat(5)), (802, :repeat(5))]
+  expect own.due == [10_000, 122, 422, 800, 800, 900]
 }
 
 test "the times have to be positive" {
