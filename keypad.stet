@@ -11,12 +11,18 @@ pub type Pin = Int where 0 <= it < pin_count
 // A blip says that a pin moved, or may have, and came to rest where it was before. That's noise, or
 // a tap or a lift that was too short to be confirmed. Those three settle a key, and timers.stet
 // gives the others.
-pub type Event = pressed(Pin) | released(Pin) | blip(Pin) | long_press(Pin) | repeat(Pin)
+pub type Event =
+  | pressed(Pin)
+  | released(Pin)
+  | blip(Pin)
+  | long_press(Pin)
+  | repeat(Pin)
+  | stuck(Pin)
 
 pub fn Event.pin(self) -> Pin {
   match self {
     :pressed(pin) | :released(pin) | :blip(pin) => pin
-    :long_press(pin) | :repeat(pin) => pin
+    :long_press(pin) | :repeat(pin) | :stuck(pin) => pin
   }
 }
 
@@ -62,7 +68,7 @@ pub spec fn Keypad.gives(self, event: Event, reading: Reading) -> Bool {
     :pressed(pin) => @step(pin, reading).outcome == :pressed
     :released(pin) => @step(pin, reading).outcome == :released
     :blip(pin) => @step(pin, reading).outcome == :blip
-    :long_press(_) | :repeat(_) => false
+    :long_press(_) | :repeat(_) | :stuck(_) => false
   }
 }
 

@@ -17,7 +17,7 @@ pub type Pin = keypad.Pin
 // `:pressed(pin)`, `:released(pin)` or `:blip(pin)`. A blip says that a pin moved, or may have, and
 // came to rest where it was before.
 //
-// `:long_press(pin)` and `:repeat(pin)` each come only if their setting is on.
+// `:long_press(pin)`, `:repeat(pin)` and `:stuck(pin)` each come only if their setting is on.
 pub type Event = keypad.Event
 
 // The bus to one expander, which your board provides. Bit n of each register is for pin n.
@@ -60,6 +60,9 @@ pub data Settings {
   // How long a key has to be held for a long press. A key that repeats gets none.
   long_press_time: PositiveTime? = none,
   repeat: Repeat? = none,
+
+  // How long a key has to be held to be stuck. It then gets no long press or repeat in that press.
+  stuck_time: PositiveTime? = none,
 }
 
 // The scanner can still be used after any of these, and has lost no edge.
@@ -135,13 +138,20 @@ pub fn Scanner.new(settings: Settings = Settings {}) -> Scanner {
 
   Scanner {
     keypad: Keypad(settings.pins, settings.debounce),
-    timers: Timers(Timing { long_press: settings.long_press_time, repeat: settings.repeat }),
+    timers: Timers(Timing {
+      long_press: settings.long_press_time,
+      repeat: settings.repeat,
+      stuck: settings.stuck_time,
+    }),
     poll_interval: settings.poll_interval,
   }
 }
 
 // Whether the key's latest press or release was a press.
 pub fn Scanner.is_pressed(self, pin: Pin) -> Bool { @keypad.keys[pin].is_pressed }
+
+// Whether the key has been reported stuck, and not yet released.
+pub fn Scanner.is_stuck(self, pin: Pin) -> Bool { @timers.keys[pin].hold.is_stuck }
 
 // Waits for an interrupt or the timer, and scans. If any keys are then pending, it goes on scanning
 // for up to the debounce time, until each has settled or moved again. So when it succeeds, every

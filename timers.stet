@@ -11,7 +11,7 @@ pub type PositiveTime = Duration where it > 0s
 pub data Repeat { pins: u16, delay: PositiveTime, interval: PositiveTime }
 
 // When each timed event comes, or none if it's turned off.
-pub data Timing { long_press: PositiveTime?, repeat: Repeat? }
+pub data Timing { long_press: PositiveTime?, repeat: Repeat?, stuck: PositiveTime? }
 
 fn Timing.repeat_of(self, pin: Pin) -> Repeat? {
   if @repeat is some(repeat) and has_pin(repeat.pins, pin) { repeat } else { none }
@@ -21,6 +21,7 @@ fn Timing.repeat_of(self, pin: Pin) -> Repeat? {
 pub data Hold {
   time: Duration = 0s,
   last_given: Duration? = none,  // What `time` was at the long press, or the latest repeat.
+  is_stuck: Bool = false,
 }
 
 // The held time at which the key's long press or next repeat is due, if it has one to come.
@@ -33,9 +34,21 @@ fn Hold.next_action(self, pin: Pin, timing: Timing) -> Duration? {
   if @last_given is none { timing.long_press } else { none }
 }
 
+// How much longer the key has to be held for its next event, if it has one to come.
+fn Hold.time_to_next(self, pin: Pin, timing: Timing) -> Duration? {
+  if @is_stuck { return none }
+  (try sooner(@next_action(pin, timing), timing.stuck)) - @time
+}
+
 // Adds to the held time, and returns the event that's then due.
 fn Hold.grow(edit self, elapsed: Duration, pin: Pin, timing: Timing) -> Event? {
   @time += elapsed
+  if @is_stuck { return none }
+  if has_reached(@time, timing.stuck) {
+    @is_stuck = true
+    return :stuck(pin)
+  }
+
   if not has_reached(@time, @next_action(pin, timing)) { return none }
   @last_given = @time
   if timing.repeat_of(pin) is none { :long_press(pin) } else { :repeat(pin) }
@@ -87,9 +100,8 @@ pub fn Timers.advance(
 pub fn Timers.time_to_next(self, keys: [Key; pin_count]) -> Duration? {
   var soonest: Duration? = none
   for pin in 0..pin_count {
-    hold = @keys[pin].hold
-    if is_held(keys[pin]) and hold.next_action(pin, @timing) is some(due) {
-      soonest = sooner(soonest, due - hold.time)
+    if is_held(keys[pin]) {
+      soonest = sooner(soonest, @keys[pin].hold.time_to_next(pin, @timing))
     }
   }
 

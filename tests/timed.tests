@@ -9,6 +9,7 @@ const settings = Settings {
   pins: 0b10_1000,
   long_press_time: 500ms,
   repeat: Repeat { pins: 0b10_0000, delay: 300ms, interval: 100ms },
+  stuck_time: 750ms,
 }
 
 fn Bench.run(edit self, end: Int, chosen: Settings = settings) -> List<(Int, Event)> {
@@ -156,7 +157,45 @@ test "a late scan gives one repeat, and a user's own loop is told when the next 
   bench.fake.press(5, after: 100ms)
   own = bench.scan_at([0, 100, 122, 700, 750, 800])
   expect own.events == [(124, :pressed(5)), (702, :repeat(5)), (802, :repeat(5))]
-  expect own.due == [10_000, 122, 422, 800, 800, 900]
+  expect own.due == [10_000, 122, 422, 800, 800, 872]
+}
+
+test "a stuck key stops repeating, and is stuck until its release" {
+  var bench = Bench(), scanner = Scanner(settings)
+  bench.hold(5, 100, 1500)
+  bench.hold(5, 1600, 1980)
+  expect bench.poll_until(edit scanner, 1000) == [
+    (124, :pressed(5)),
+    (424, :repeat(5)),
+    (524, :repeat(5)),
+    (624, :repeat(5)),
+    (724, :repeat(5)),
+    (824, :repeat(5)),
+    (874, :stuck(5)),
+  ]
+
+  expect scanner.is_pressed(5) and scanner.is_stuck(5) and not scanner.is_stuck(3)
+  expect bench.poll_until(edit scanner, 1700) == [(1524, :released(5)), (1624, :pressed(5))]
+  expect scanner.is_pressed(5) and not scanner.is_stuck(5)
+  expect bench.poll_until(edit scanner, 3000) == [(1924, :repeat(5)), (2004, :released(5))]
+}
+
+test "a stuck report takes the place of a long press or a repeat that's due in the same scan" {
+  pin = each(3, 5)
+  var bench = Bench()
+  bench.fake.press(pin, after: 100ms)
+  own = bench.scan_at([0, 100, 122, 900, 950])
+  expect own.events == [(124, :pressed(pin)), (902, :stuck(pin))]
+  expect own.due[3..] == [10_900, 10_950]
+}
+
+test "a key stays stuck through an outage, and isn't reported so again" {
+  var bench = Bench(), scanner = Scanner(Settings { ..settings, pins: 0b1000, stuck_time: 100ms })
+  bench.fake.press(3, after: 100ms)
+  bench.go_dark(300ms, 400ms)
+  expect bench.poll_until(edit scanner, 350) == [(124, :pressed(3)), (224, :stuck(3))]
+  expect scanner.is_stuck(3)
+  expect bench.poll_until(edit scanner, 2000) == [(432, :blip(3))] and scanner.is_stuck(3)
 }
 
 test "the times have to be positive" {
