@@ -18,11 +18,12 @@ pub type Event =
   | long_press(Pin)
   | repeat(Pin)
   | stuck(Pin)
+  | chattering(Pin)
 
 pub fn Event.pin(self) -> Pin {
   match self {
     :pressed(pin) | :released(pin) | :blip(pin) => pin
-    :long_press(pin) | :repeat(pin) | :stuck(pin) => pin
+    :long_press(pin) | :repeat(pin) | :stuck(pin) | :chattering(pin) => pin
   }
 }
 
@@ -68,7 +69,7 @@ pub spec fn Keypad.gives(self, event: Event, reading: Reading) -> Bool {
     :pressed(pin) => @step(pin, reading).outcome == :pressed
     :released(pin) => @step(pin, reading).outcome == :released
     :blip(pin) => @step(pin, reading).outcome == :blip
-    :long_press(_) | :repeat(_) | :stuck(_) => false
+    :long_press(_) | :repeat(_) | :stuck(_) | :chattering(_) => false
   }
 }
 

@@ -17,7 +17,8 @@ pub type Pin = keypad.Pin
 // `:pressed(pin)`, `:released(pin)` or `:blip(pin)`. A blip says that a pin moved, or may have, and
 // came to rest where it was before.
 //
-// `:long_press(pin)`, `:repeat(pin)` and `:stuck(pin)` each come only if their setting is on.
+// `:long_press(pin)`, `:repeat(pin)`, `:stuck(pin)` and `:chattering(pin)` are the timed events.
+// Each comes only if its setting is on.
 pub type Event = keypad.Event
 
 // The bus to one expander, which your board provides. Bit n of each register is for pin n.
@@ -63,6 +64,9 @@ pub data Settings {
 
   // How long a key has to be held to be stuck. It then gets no long press or repeat in that press.
   stuck_time: PositiveTime? = none,
+
+  // How long a key has to be unsettled before another move means that it's chattering.
+  chatter_time: PositiveTime? = none,
 }
 
 // The scanner can still be used after any of these, and has lost no edge.
@@ -142,6 +146,7 @@ pub fn Scanner.new(settings: Settings = Settings {}) -> Scanner {
       long_press: settings.long_press_time,
       repeat: settings.repeat,
       stuck: settings.stuck_time,
+      chatter: settings.chatter_time,
     }),
     poll_interval: settings.poll_interval,
   }
@@ -152,6 +157,9 @@ pub fn Scanner.is_pressed(self, pin: Pin) -> Bool { @keypad.keys[pin].is_pressed
 
 // Whether the key has been reported stuck, and not yet released.
 pub fn Scanner.is_stuck(self, pin: Pin) -> Bool { @timers.keys[pin].hold.is_stuck }
+
+// Whether the key has been reported chattering, and hasn't yet settled.
+pub fn Scanner.is_chattering(self, pin: Pin) -> Bool { @timers.keys[pin].unrest.is_chattering }
 
 // Waits for an interrupt or the timer, and scans. If any keys are then pending, it goes on scanning
 // for up to the debounce time, until each has settled or moved again. So when it succeeds, every
@@ -454,6 +462,7 @@ pub fn Scanner.scan(edit self) -> List<Event> fails ScanError uses Clock, Expand
   proof history.add_reading(@keypad, @readings, capture.reading)
   @readings = proof_only(@readings + [capture.reading])
   keys_before = @keypad.keys
+  reading = capture.reading
   events = @keypad.merge(capture)
 
   // After an error the levels are unknown, so no key settled and there's no event to lose here.
@@ -464,7 +473,7 @@ pub fn Scanner.scan(edit self) -> List<Event> fails ScanError uses Clock, Expand
   // The time around a failed scan doesn't count, since the keys weren't watched in it.
   elapsed = if was_set_up { began - @last_success } else { 0s }
   @last_success = began
-  timed = @timers.advance(keys_before, @keypad.keys, elapsed)
+  timed = @timers.advance(keys_before, @keypad.keys, reading, elapsed)
 
   @next_scan = began + min(@poll_interval, @timers.time_to_next(@keypad.keys) else @poll_interval)
   if @keypad.oldest_pending() is some(since) {

@@ -1,9 +1,9 @@
-// Times how long each key has been held. Nothing here touches the bus or the clock.
+// Times how long each key has been held or unsettled. Nothing here touches the bus or the clock.
 
 must not panic
 
-import ./debounce { Key }
-import ./keypad { Event, Pin, has_pin, pin_count }
+import ./debounce { Key, Sample }
+import ./keypad { Event, Pin, Reading, has_pin, pin_count }
 
 pub type PositiveTime = Duration where it > 0s
 
@@ -11,7 +11,12 @@ pub type PositiveTime = Duration where it > 0s
 pub data Repeat { pins: u16, delay: PositiveTime, interval: PositiveTime }
 
 // When each timed event comes, or none if it's turned off.
-pub data Timing { long_press: PositiveTime?, repeat: Repeat?, stuck: PositiveTime? }
+pub data Timing {
+  long_press: PositiveTime?,
+  repeat: Repeat?,
+  stuck: PositiveTime?,
+  chatter: PositiveTime?,
+}
 
 fn Timing.repeat_of(self, pin: Pin) -> Repeat? {
   if @repeat is some(repeat) and has_pin(repeat.pins, pin) { repeat } else { none }
@@ -58,20 +63,48 @@ fn has_reached(time: Duration, due: Duration?) -> Bool { due is some(limit) and 
 
 fn is_held(key: Key) -> Bool { key.is_pressed and key.pending is none }
 
-pub data Timer { hold: Hold = Hold {} }
+// A key's edges since it was last settled.
+pub data Unrest { time: Duration = 0s, is_chattering: Bool = false }
+
+// Adds to the unsettled time, and returns the event that's then due.
+fn Unrest.grow(edit self, change: Change, pin: Pin, timing: Timing) -> Event? {
+  @time += change.elapsed
+  if @is_chattering or not change.has_moved() or not has_reached(@time, timing.chatter) {
+    return none
+  }
+
+  @is_chattering = true
+  :chattering(pin)
+}
+
+pub data Timer { hold: Hold = Hold {}, unrest: Unrest = Unrest {} }
 
 // What a successful scan did to one key. `elapsed` is the time since the scan before it began, or
 // zero if that one failed.
-data Change { was: Key, now: Key, elapsed: Duration }
+data Change { was: Key, now: Key, sample: Sample, elapsed: Duration }
+
+// Whether the scan found that an unsettled key had moved again. A failed transfer leaves the key
+// with no level, and reading one afterward restarts its debounce time but isn't a move.
+fn Change.has_moved(self) -> Bool {
+  @sample.has_edge or (@was.pending?.is_low is some(was_low) and @sample.is_low != was_low)
+}
 
 data Tick { timer: Timer, event: Event? }
 
 // Returns the timer as it is after a successful scan, and what to report of it.
 fn Timer.step(self, change: Change, pin: Pin, timing: Timing) -> Tick {
-  Change { was, now, elapsed } = change
+  Change { was, now, elapsed, .. } = change
   var hold = if now.is_pressed { @hold } else { Hold {} }
-  event = if is_held(was) and is_held(now) { hold.grow(elapsed, pin, timing) } else { none }
-  Tick { timer: Timer { hold }, event }
+  var unrest = if now.pending is not none { @unrest } else { Unrest {} }
+  event = if is_held(was) and is_held(now) {
+    hold.grow(elapsed, pin, timing)
+  } else if was.pending is not none and now.pending is not none {
+    unrest.grow(change, pin, timing)
+  } else {
+    none
+  }
+
+  Tick { timer: Timer { hold, unrest }, event }
 }
 
 pub type Timers { pub readonly timing: Timing, pub readonly keys: [Timer; pin_count] }
@@ -83,11 +116,13 @@ pub fn Timers.advance(
   edit self,
   was: [Key; pin_count],
   now: [Key; pin_count],
+  reading: Reading,
   elapsed: Duration,
 ) -> List<Event> {
   var events = List<Event>()
   for pin in 0..pin_count {
-    tick = @keys[pin].step(Change { was: was[pin], now: now[pin], elapsed }, pin, @timing)
+    change = Change { was: was[pin], now: now[pin], sample: reading.sample(pin), elapsed }
+    tick = @keys[pin].step(change, pin, @timing)
     @keys[pin] = tick.timer
     if tick.event is some(event) { events.push(event) }
   }

@@ -1,7 +1,7 @@
 // The events that come from timing a key, to the millisecond. Times are in ms from the first poll,
 // pins 3 and 5 have keys, and each transfer takes 1 ms.
 
-import keyscan { Event, Expander, PositiveTime, Repeat, Scanner, Settings }
+import keyscan { Event, Expander, Pin, PositiveTime, Repeat, Scanner, Settings }
 import tasks
 import ./bench { Bench }
 
@@ -10,6 +10,7 @@ const settings = Settings {
   long_press_time: 500ms,
   repeat: Repeat { pins: 0b10_0000, delay: 300ms, interval: 100ms },
   stuck_time: 750ms,
+  chatter_time: 200ms,
 }
 
 fn Bench.run(edit self, end: Int, chosen: Settings = settings) -> List<(Int, Event)> {
@@ -196,6 +197,63 @@ test "a key stays stuck through an outage, and isn't reported so again" {
   expect bench.poll_until(edit scanner, 350) == [(124, :pressed(3)), (224, :stuck(3))]
   expect scanner.is_stuck(3)
   expect bench.poll_until(edit scanner, 2000) == [(432, :blip(3))] and scanner.is_stuck(3)
+}
+
+// The pin changes every 15 ms for 495 ms, and is left high.
+fn Bench.chatter(edit self, pin: Pin, from: Int) {
+  for low in from..from + 495 by 30 { @hold(pin, low, low + 15) }
+}
+
+test "a key is reported chattering once until it settles, and holds up no other" {
+  var bench = Bench(), scanner = Scanner(settings)
+  bench.chatter(3, from: 100)
+  bench.hold(5, 150, 520)
+  bench.chatter(3, from: 1000)
+  expect bench.poll_until(edit scanner, 500)
+    == [(174, :pressed(5)), (312, :chattering(3)), (474, :repeat(5))]
+  expect scanner.is_chattering(3) and not scanner.is_chattering(5)
+  expect bench.poll_until(edit scanner, 700) == [(544, :released(5)), (619, :blip(3))]
+  expect not scanner.is_chattering(3)
+  expect bench.poll_until(edit scanner, 2000) == [(1212, :chattering(3)), (1519, :blip(3))]
+}
+
+test "no extra scan is made for chatter" {
+  var watched = Bench()
+  watched.chatter(3, from: 100)
+  expect watched.run(1000) == [(312, :chattering(3)), (619, :blip(3))]
+  var unwatched = Bench()
+  unwatched.chatter(3, from: 100)
+  expect unwatched.run(1000, Settings { ..settings, chatter_time: none }) == [(619, :blip(3))]
+  expect watched.scans == unwatched.scans
+}
+
+test "two ordinary edges look like chatter to a caller who leaves the chatter time between scans" {
+  var bench = Bench()
+  bench.hold(3, 100, 200)
+  if each(false, true) {
+    expect bench.scan_at([0, 100, 299, 321]).events == [(323, :blip(3))]
+  } else {
+    expect bench.scan_at([0, 100, 300, 322]).events == [(302, :chattering(3)), (324, :blip(3))]
+  }
+}
+
+test "a bus that keeps failing makes no still key chattering, however long it's unsettled" {
+  var bench = Bench(), scanner = Scanner(Settings { ..settings, debounce: 100ms })
+  bench.fake.press(3)
+
+  // Each gap has room for several scans, but not for the debounce time.
+  for from in 50..3000 by 120 { bench.go_dark(from * 1ms, (from + 40) * 1ms) }
+  expect bench.poll_until(edit scanner, 3200).map(((_, event)) => event) == [:pressed(3), :blip(5)]
+}
+
+test "an outage pauses the unsettled time, and doesn't start it again" {
+  var bench = Bench()
+  bench.chatter(3, from: 100)
+
+  // The scans from 100 to 190 count, and those from 300 on.
+  bench.go_dark(205.5ms, 300ms)
+  expect bench.run(1000, Settings { ..settings, pins: 0b1000 })
+    == [(417, :chattering(3)), (619, :blip(3))]
 }
 
 test "the times have to be positive" {
