@@ -1,0 +1,269 @@
+// Compares the timed events with a slow model, which works each out from a key's whole history.
+// The model takes its presses, releases and blips from a second scanner that has the timed events
+// turned off, so this also shows that they change nothing else.
+
+import keyscan { Event, Expander, Pin, Repeat, Scanner, Settings }
+import sim
+import tasks
+
+// Times are a few ticks of some round length, so that they often tie.
+type Ticks = Int where 1 <= it <= 12
+
+data Setup {
+  first_pin: Pin,
+  debounce: Ticks,
+  long_press: Ticks?,
+  repeat: (u16, Ticks, Ticks)?,
+  stuck: Ticks?,
+  chatter: Ticks?,
+}
+
+fn Setup.pins(self) -> List<Pin> { [@first_pin, Pin((@first_pin + 7) % 16)].sorted() }
+
+fn Setup.plain_settings(self) -> Settings {
+  Settings {
+    pins: u16(@pins().sum(pin => 1 << pin)),
+    debounce: (@debounce - 1) * 2.5ms,
+    poll_interval: 10s,
+  }
+}
+
+fn Setup.settings(self) -> Settings {
+  var settings = @plain_settings()
+  if @long_press is some(ticks) { settings.long_press_time = ticks * 10ms }
+  if @stuck is some(ticks) { settings.stuck_time = ticks * 20ms }
+  if @chatter is some(ticks) { settings.chatter_time = ticks * 5ms }
+  if @repeat is some((pins, delay, interval)) {
+    settings.repeat = Repeat { pins, delay: delay * 10ms, interval: interval * 5ms }
+  }
+
+  settings
+}
+
+type Transfer = mask | capture | levels
+data Fault { transfer: Transfer, is_cancel: Bool }
+
+// Gives one scan its answers, each after `transfer_time`, and lists the transfers that it makes.
+type Bus {
+  edges: u16,
+  levels: u16,
+  fault: Fault?,
+  transfer_time: Duration,
+  transfers: List<Transfer> = [],
+}
+
+fn Bus.transfer(edit self, transfer: Transfer) -> Fault? {
+  _ = tasks.sleep(@transfer_time)
+  @transfers.push(transfer)
+  if @fault?.transfer == transfer { @fault } else { none }
+}
+
+Bus is Expander {
+  fn read_levels(edit self) -> Expander.read_levels {
+    fault = @transfer(:levels) else return :value(@levels)
+    if fault.is_cancel { :canceled } else { :failed }
+  }
+
+  fn read_capture(edit self) -> Expander.read_capture {
+    fault = @transfer(:capture) else return :value(@edges)
+    if fault.is_cancel { :canceled } else { :failed }
+  }
+
+  fn write_interrupt_mask(edit self, _pins: u16) -> Expander.write_interrupt_mask {
+    fault = @transfer(:mask) else return :done
+    if fault.is_cancel { :canceled } else { :failed }
+  }
+
+  fn wait_for_interrupt(self, _limit: Duration) -> Expander.wait_for_interrupt { :no_interrupt }
+}
+
+// One scan, with its times from the start of the run. `events` is none if it failed.
+data Scan {
+  began: Duration,
+  bus: Bus,
+  events: List<Event>?,
+  next_due: Duration,
+  stuck: List<Pin>,
+  chattering: List<Pin>,
+}
+
+// How one scan left one key.
+data Entry {
+  began: Duration,
+  succeeded: Bool,
+  is_pressed: Bool,
+  is_settled: Bool,
+  events: List<Event>,
+}
+
+// `level` is the last that was read, unless an edge was counted or read without one since.
+data Model { pin: Pin, settings: Settings, entries: List<Entry> = [], level: Bool? = true }
+
+// The time between the neighboring successful scans from `first` to `last` that both `count`.
+fn Model.time(self, first: Int, last: Int, count: fn(Entry) -> Bool) -> Duration {
+  var time = 0s
+  for at in first..last {
+    if @entries[at..at + 2].all(entry => entry.succeeded and count(entry)) {
+      time += @entries[at + 1].began - @entries[at].began
+    }
+  }
+
+  time
+}
+
+// The scan that last gave an event, as long as it's scan `since` or a later one.
+fn Model.latest(self, event: Event, since: Int = 0) -> Int? {
+  at = try @entries.find_last_where(entry => entry.events.has(event))
+  if at >= since { at } else { none }
+}
+
+fn Model.held_since(self, first: Int) -> Duration {
+  @time(first, @entries.size - 1, entry => entry.is_pressed and entry.is_settled)
+}
+
+fn Model.press(self) -> Int? {
+  @latest(:pressed(@pin), since: @latest(:released(@pin)) else 0)
+}
+
+fn Model.is_stuck(self) -> Bool {
+  @press() is some(press) and @latest(:stuck(@pin), press) is not none
+}
+
+fn Model.unsettled_from(self) -> Int {
+  (@entries.find_last_where(entry => entry.is_settled) else -1) + 1
+}
+
+fn Model.is_chattering(self) -> Bool { @latest(:chattering(@pin), @unsettled_from()) is not none }
+
+// The events that a settled key has to come, each with the held time that's left until it's due. A
+// stuck report is first.
+fn Model.coming(self) -> List<(Event, Duration)> {
+  press = @press() else return []
+  if @is_stuck() or @unsettled_from() < @entries.size { return [] }
+  var coming = List<(Event, Duration)>()
+  held = @held_since(press)
+  if @settings.stuck_time is some(time) { coming.push((:stuck(@pin), time - held)) }
+  if @settings.repeat is some(repeat) and (repeat.pins >> @pin) % 2 == 1 {
+    coming.push(
+      (
+        :repeat(@pin),
+        match @latest(:repeat(@pin), press) {
+          some(last) => repeat.interval - @held_since(last)
+          none => repeat.delay - held
+        },
+      )
+    )
+  } else if @settings.long_press_time is some(time) and @latest(:long_press(@pin), press) is none {
+    coming.push((:long_press(@pin), time - held))
+  }
+
+  coming
+}
+
+// Records a scan that had the timed events turned off, and returns the one that it should add.
+fn Model.add(edit self, scan: Scan) -> Event? {
+  Scan { began, bus, events: plain, .. } = scan
+  has_edge = bus.transfers.has(:capture) and (bus.edges >> @pin) % 2 == 1
+  level = (bus.levels >> @pin) % 2 == 1
+  has_moved = plain is not none and (has_edge or @level == not level)
+  is_counted = plain is none
+    and bus.fault is some(fault)
+    and (has_edge or not fault.is_cancel or fault.transfer is :capture)
+
+  if plain is not none { @level = level } else if is_counted { @level = none }
+  events = (plain else []).filter(event => event.pin() == @pin)
+  was_settled = @entries.last()?.is_settled else true
+  @entries.push(Entry {
+    began,
+    succeeded: plain is not none,
+    is_pressed: events.has(:pressed(@pin))
+      or (@press() is not none and not events.has(:released(@pin))),
+    is_settled: not events.is_empty() or (was_settled and not has_moved and not is_counted),
+    events,
+  })
+
+  if plain is none { return none }
+  last = @entries.size - 1
+  unsettled = @time(@unsettled_from(), last, entry => not entry.is_settled)
+  event = if has_moved
+      and not @is_chattering()
+      and @settings.chatter_time is some(time)
+      and unsettled >= time {
+    Event.chattering(@pin)
+  } else {
+    (try @coming().first_where(((_, left)) => left <= 0s)).0
+  }
+
+  @entries[last].events.push(event)
+  event
+}
+
+// A key can flip with or without an edge, since it may do so between two reads or in an outage.
+type Move = still | flip | pulse | flip_unseen
+type Few = Int where 1 <= it <= 6
+
+// The keys move, and then there are some scans, of which the first may have a fault.
+data Step { moves: [Move; 2], fault: Fault?, scans: Few, pause: Ticks, is_slow: Bool }
+
+fn play(settings: Settings, pins: [Pin], steps: [Step]) -> List<Scan> {
+  start = Clock.monotonic()
+  var scanner = Scanner(settings), scans = List<Scan>(), levels: u16 = 0xffff
+  for step in steps {
+    var edges: u16 = 0, fault = step.fault
+    for at, pin in pins {
+      if step.moves[at] is :flip | :flip_unseen { levels ^= u16(1 << pin) }
+      if step.moves[at] is :flip | :pulse { edges |= u16(1 << pin) }
+    }
+
+    for _ in 0..step.scans {
+      _ = tasks.sleep((step.pause - 1) * 5ms)
+      began = Clock.monotonic() - start
+      var bus = Bus {
+        edges: replace(edit edges, 0),
+        levels,
+        fault: fault.take(),
+        transfer_time: if step.is_slow { 5ms } else { 0ms },
+      }
+
+      events = with Expander = edit bus {
+        some(scanner.scan()) catch _ { none }
+      }
+
+      scans.push(Scan {
+        began,
+        bus,
+        events,
+        next_due: scanner.next_scan - start,
+        stuck: pins.filter(pin => scanner.is_stuck(pin)),
+        chattering: pins.filter(pin => scanner.is_chattering(pin)),
+      })
+    }
+  }
+
+  scans
+}
+
+test "the timed events agree with a model, and change no other event or transfer" (
+  setup: Setup,
+  steps: List<Step>,
+) {
+  sim.set_max_delay(0ms)
+  scans = play(setup.settings(), setup.pins(), steps)
+  var models = setup.pins().map(pin => Model { pin, settings: setup.settings() })
+  for at, plain in play(setup.plain_settings(), setup.pins(), steps) {
+    var timed = List<Event>(), next_due = plain.next_due
+    for edit model in models {
+      if model.add(plain) is some(event) { timed.push(event) }
+      if plain.events is none { continue }
+      for (_, left) in model.coming() { next_due = min(next_due, plain.began + left) }
+    }
+
+    expect scans[at] == Scan {
+      ..plain,
+      events: plain.events.map(first => first + timed),
+      next_due,
+      stuck: models.filter(model => model.is_stuck()).map(model => model.pin),
+      chattering: models.filter(model => model.is_chattering()).map(model => model.pin),
+    }
+  }
+}
