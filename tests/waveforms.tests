@@ -1,7 +1,7 @@
 // Plays generated waveforms through the fake, and judges the events by what the pins really did.
 // These tests see only what a user of the package would.
 
-import keyscan { Event, Expander, FakeExpander, Pin, Scanner, Settings }
+import keyscan { Event, Expander, FakeExpander, Pin, Repeat, Scanner, Settings }
 import sim
 import tasks
 
@@ -146,9 +146,11 @@ fn play(
   faults: [Fault],
   stalls: [Millis] = [],
   has_interrupts: Bool = true,
+  timed: Settings = Settings {},
 ) -> Run {
   sim.set_max_delay(0ms)
   settings = Settings {
+    ..timed,
     pins: u16((1 << script.pin_of(0)) | (1 << script.pin_of(1)) | (1 << script.pin_of(2))),
     debounce: script.debounce * 1ms,
     poll_interval: (script.poll_gap + 1) * 1ms,
@@ -252,4 +254,71 @@ test "a level that holds long enough is reported in time" (script: Script, has_i
     )
     expect (latest?.event is some(:pressed(_))) == stretch.is_low
   }
+}
+
+data Times {
+  long_press: Millis,
+  repeating: u16,
+  delay: Millis,
+  interval: Millis,
+  stuck: Millis,
+  chatter: Millis,
+}
+
+fn Times.settings(self) -> Settings {
+  Settings {
+    long_press_time: (@long_press + 1) * 1ms,
+    repeat: Repeat { pins: @repeating, delay: (@delay + 1) * 1ms, interval: (@interval + 1) * 1ms },
+    stuck_time: (@stuck + 1) * 3ms,
+    chatter_time: (@chatter + 1) * 1ms,
+  }
+}
+
+// The report came in a press, while the finger was still on the key, and at least `time` after the
+// scanner could first have known of that press.
+fn Run.expect_held(self, index: Int, time: Duration) {
+  Report { event, captured, .. } = @reports[index]
+  pin = event.pin()
+  press = @reports[..index].last_where(
+    report => report.event.pin() == pin and report.event is :pressed(_) | :released(_) | :stuck(_)
+  ) else panic("{event} came before any press")
+
+  expect press.event is :pressed(_)
+  closed = @stretch_at(pin, press.captured).from
+  expect captured - closed >= @settings.debounce + time
+
+  stretch = @stretch_at(pin, captured)
+  expect stretch.is_low and captured - stretch.from >= @settings.debounce
+  expect @failures.all(failed => failed >= captured or captured - failed >= @settings.debounce)
+}
+
+fn Run.stretch_at(self, pin: Pin, time: MonotonicTime) -> Stretch {
+  @stretches.first_where(stretch => stretch.pin == pin and stretch.from <= time < stretch.until)
+    else panic("a pin always has a level")
+}
+
+test "a timed event is true of the pin, and the other rules still hold" (
+  script: Script,
+  faults: List<Fault>,
+  stalls: List<Millis>,
+  times: Times,
+) {
+  var run = play(script, faults, stalls, timed: times.settings())
+  for index, report in run.reports {
+    match report.event {
+      :long_press(_) => run.expect_held(index, (times.long_press + 1) * 1ms)
+      :repeat(_) => run.expect_held(index, (times.delay + 1) * 1ms)
+      :stuck(_) => run.expect_held(index, (times.stuck + 1) * 3ms)
+
+      // Whatever the bus did, the pin itself has moved since the key last settled.
+      :chattering(pin) => {
+        settled = run.reports[..index].last_where(each => each.event.pin() == pin)?.captured
+        expect run.stretch_at(pin, report.at).from > (settled else MonotonicTime.distant_past())
+      }
+      :pressed(_) | :released(_) | :blip(_) => {}
+    }
+  }
+
+  run.reports.retain(report => report.event is :pressed(_) | :released(_) | :blip(_))
+  run.expect_rules()
 }
