@@ -27,6 +27,9 @@ pub fn Event.pin(self) -> Pin {
   }
 }
 
+// It comes from timing a key, and doesn't settle it.
+pub spec fn Event.is_timed(self) -> Bool { self is not :pressed(_) | :released(_) | :blip(_) }
+
 // The two registers, as they were read between `started` and `ended`. Bit n is for pin n.
 // `levels` is none if it couldn't be read.
 pub data Reading { edges: u16, levels: u16?, started: MonotonicTime, ended: MonotonicTime }
@@ -94,7 +97,16 @@ pub spec fn accounts_for(was_pressed: Bool, is_pressed: Bool, pin: Pin, events: 
     == one_if(is_pressed) - one_if(was_pressed)
 }
 
-pub spec fn Keypad.rested_before(self, first: Pin, second: Pin) -> Bool {
+// Presses, releases and blips go by when their pins came to rest, and timed events follow by pin.
+pub spec fn Keypad.comes_before(self, first: Event, second: Event) -> Bool {
+  if second.is_timed() {
+    not first.is_timed() or first.pin() < second.pin()
+  } else {
+    not first.is_timed() and @rested_before(first.pin(), second.pin())
+  }
+}
+
+spec fn Keypad.rested_before(self, first: Pin, second: Pin) -> Bool {
   @keys[first].pending is some(a)
     and @keys[second].pending is some(b)
     and (a.since < b.since or (a.since == b.since and first < second))
@@ -118,6 +130,7 @@ pub fn Keypad.merge(edit self, take capture: Capture) -> List<Event> {
     result.count(each => each == event) == one_if((old self).gives(event, old capture.reading))
   }
 
+  claim every event in result { not event.is_timed() }
   claim every pin: Pin { keeps_pending(old @keys[pin], @keys[pin], pin, result) }
   claim every pin: Pin {
     reports_change(old @keys[pin].is_pressed, @keys[pin].is_pressed, pin, result)

@@ -129,6 +129,7 @@ pub unique type Scanner {
     @keypad.wired == old @keypad.wired
       and @keypad.debounce == old @keypad.debounce
       and @poll_interval == old @poll_interval
+      and @timers.timing == old @timers.timing
   }
 
 // Every key starts as released. The bus isn't touched until the first scan.
@@ -323,15 +324,15 @@ pub fn Scanner.scan(edit self) -> List<Event> fails ScanError uses Clock, Expand
     }
   }
 
-  // Any transfer that fails may hide an outage. Every key is then owed an event, and none is given
-  // until the bus has worked for the debounce time.
+  // Any transfer that fails may hide an outage. Every key is then owed a press, a release or a
+  // blip, and none is given until the bus has worked for the debounce time.
   claim if has_failed_transfer() {
     @adds_blind_reading_to(old @readings)
       and every pin: Pin { not is_set(@keypad.wired, pin) or @is_pending(pin) }
   } except [Expander]
 
   claim if succeeds {
-    result.is_empty() or history.could_see_for(@readings, @keypad.debounce)
+    result.all(event => event.is_timed()) or history.could_see_for(@readings, @keypad.debounce)
   }
 
   // What was pending stays so, unless this scan reports it.
@@ -348,12 +349,11 @@ pub fn Scanner.scan(edit self) -> List<Event> fails ScanError uses Clock, Expand
     }
   }
 
-  // The events are in the order in which their pins came to rest, and then in the pins' order.
+  // Presses, releases and blips are in the order in which their pins came to rest, and then in the
+  // pins' order. The timed events follow in the pins' order, so each key has at most one.
   claim if succeeds {
     every later in 0..result.size {
-      every earlier in 0..later {
-        (old @keypad).rested_before(result[earlier].pin(), result[later].pin())
-      }
+      every earlier in 0..later { (old @keypad).comes_before(result[earlier], result[later]) }
     }
   }
 
@@ -377,10 +377,11 @@ pub fn Scanner.scan(edit self) -> List<Event> fails ScanError uses Clock, Expand
     or (fails and (has_failed_transfer() or @readings == old @readings)) except [Expander]
   claim if succeeds { @adds_reading_to(old @readings) } except [Expander]
 
-  // A key has an event only once its pin has kept the reported level for the debounce time.
+  // A key settles only once its pin has kept the reported level for the debounce time.
   claim if succeeds {
     every event in result {
-      held_level(@readings, event.pin(), @is_pressed(event.pin()), @keypad.debounce)
+      event.is_timed()
+        or held_level(@readings, event.pin(), @is_pressed(event.pin()), @keypad.debounce)
     }
   }
 

@@ -119,8 +119,20 @@ pub fn Timers.advance(
   reading: Reading,
   elapsed: Duration,
 ) -> List<Event> {
+  claim @timing == old @timing
+  claim every event in result { event.is_timed() }
+  claim every later in 0..result.size {
+    every earlier in 0..later { result[earlier].pin() < result[later].pin() }
+  }
+
   var events = List<Event>()
   for pin in 0..pin_count {
+    invariant @timing == old @timing
+    invariant every event in events { event.is_timed() and event.pin() < pin }
+    invariant every later in 0..events.size {
+      every earlier in 0..later { events[earlier].pin() < events[later].pin() }
+    }
+
     change = Change { was: was[pin], now: now[pin], sample: reading.sample(pin), elapsed }
     tick = @keys[pin].step(change, pin, @timing)
     @keys[pin] = tick.timer
