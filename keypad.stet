@@ -130,7 +130,7 @@ pub fn Keypad.merge(edit self, take capture: Capture) -> List<Event> {
     result.count(each => each == event) == one_if((old self).gives(event, old capture.reading))
   }
 
-  claim every event in result { not event.is_timed() }
+  claim every event in result { not event.is_timed() and @keys[event.pin()].pending is none }
   claim every pin: Pin { keeps_pending(old @keys[pin], @keys[pin], pin, result) }
   claim every pin: Pin {
     reports_change(old @keys[pin].is_pressed, @keys[pin].is_pressed, pin, result)
@@ -158,7 +158,9 @@ pub fn Keypad.merge(edit self, take capture: Capture) -> List<Event> {
     }
 
     invariant every each in settled {
-      each.event.pin() < pin and (old self).keys[each.event.pin()].pending?.since == each.since
+      @keys[each.event.pin()].pending is none
+        and each.event.pin() < pin
+        and (old self).keys[each.event.pin()].pending?.since == each.since
     }
 
     invariant every later in 0..settled.size {

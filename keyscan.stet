@@ -9,6 +9,7 @@ must not panic
 
 import ./history { held_level, is_in_order, is_set, kept_level }
 import ./keypad { Capture, Keypad, Reading }
+import ./timed_rules { KeyScan }
 import ./timers { Timers, Timing }
 
 // One of the expander's pins, from 0 to 15.
@@ -121,6 +122,9 @@ pub unique type Scanner {
     history.explains(@readings, @keypad.wired, pin, @keypad.keys[pin])
   }
 
+  // Only a pressed key can be stuck, and only an unsettled one can be chattering.
+  claim every pin: Pin { timed_rules.fits(@timers.keys[pin], @keypad.keys[pin]) }
+
   // Only failures make the delay longer, and nothing makes it shorter than it starts.
   claim @retry_delay >= 5ms and (not @is_set_up or @retry_delay == 5ms)
 
@@ -137,6 +141,11 @@ pub fn Scanner.new(settings: Settings = Settings {}) -> Scanner {
   claim result.keypad.wired == settings.pins
     and result.keypad.debounce == settings.debounce
     and result.poll_interval == settings.poll_interval
+
+  claim result.timers.timing.long_press == settings.long_press_time
+    and result.timers.timing.repeat == settings.repeat
+    and result.timers.timing.stuck == settings.stuck_time
+    and result.timers.timing.chatter == settings.chatter_time
 
   claim result.readings.is_empty() and not result.is_set_up
   claim every pin: Pin { not result.is_pressed(pin) and not result.is_pending(pin) }
@@ -360,10 +369,7 @@ pub fn Scanner.scan(edit self) -> List<Event> fails ScanError uses Clock, Expand
   // A key is never pressed by a scan that saw its pin high or moving.
   claim if succeeds {
     every pin: Pin {
-      if @is_pressed(pin) and not (old self).is_pressed(pin) {
-        (any Expander.read_levels() returned :value(levels) { not is_set(levels, pin) })
-          and any Expander.read_capture() returned :value(edges) { not is_set(edges, pin) }
-      }
+      if @is_pressed(pin) and not (old self).is_pressed(pin) { has_read_low_and_still(pin) }
     }
   }
 
@@ -395,6 +401,53 @@ pub fn Scanner.scan(edit self) -> List<Event> fails ScanError uses Clock, Expand
       }
     }
   }
+
+  // Each key's times grow by the rules, and a timed event is given exactly when it's due.
+  claim if succeeds {
+    scan_began() is some(began)
+      and @readings.last() is some(reading)
+      and @last_success == began
+      and (every pin: Pin { @key_scan(old self, began, reading, pin).keeps_time() })
+      and every event: Event {
+        if event.is_timed() {
+          result.has(event) == @key_scan(old self, began, reading, event.pin()).gives(event)
+        }
+      }
+  } except [Expander]
+
+  // A key is stuck from that report until its release, and chattering from that one until it
+  // settles.
+  claim if succeeds {
+    every pin: Pin {
+      @is_stuck(pin)
+          == (result.has(:stuck(pin))
+            or ((old self).is_stuck(pin) and not result.has(:released(pin))))
+        and @is_chattering(pin)
+          == (result.has(:chattering(pin))
+            or ((old self).is_chattering(pin) and not keypad.has_event(pin, result)))
+    }
+  }
+
+  // Nothing repeats once the finger has lifted, or is reported as held before its press or after
+  // it's stuck.
+  claim if succeeds {
+    every event in result {
+      if event is :long_press(pin) | :repeat(pin) | :stuck(pin) {
+        (old self).is_pressed(pin)
+          and @is_pressed(pin)
+          and not (old self).is_stuck(pin)
+          and has_read_low_and_still(pin)
+      }
+    }
+  }
+
+  // A timed event whose setting is off never comes.
+  claim if succeeds {
+    every event in result { timed_rules.is_on(event, old @timers.timing) }
+  }
+
+  // A dead bus makes no key stuck or chattering, and brings none nearer to that.
+  claim if fails { identical(@timers, old @timers) }
 
   // A failure, which returns no events, settles no key.
   claim if fails {
@@ -435,6 +488,15 @@ pub fn Scanner.scan(edit self) -> List<Event> fails ScanError uses Clock, Expand
     every pin: Pin {
       if @keypad.keys[pin].pending is some(pending) {
         @next_scan <= pending.since + old @keypad.debounce
+      }
+    }
+  }
+
+  // It's also due as soon as any settled key's long press, repeat or stuck report is.
+  claim if succeeds {
+    every event: Event {
+      if @timers.time_until(event, @keypad.keys) is some(left) {
+        @next_scan <= @last_success + left
       }
     }
   }
@@ -490,6 +552,24 @@ pub fn Scanner.scan(edit self) -> List<Event> fails ScanError uses Clock, Expand
 
 // A scan begins by reading the clock.
 spec fn scan_began() -> MonotonicTime? { Clock.monotonic.calls.first()?.result }
+
+// One key's part in a successful scan from `start` to this. No time counts if the one before
+// failed.
+spec fn Scanner.key_scan(
+  self,
+  start: Scanner,
+  began: MonotonicTime,
+  reading: Reading,
+  pin: Pin,
+) -> KeyScan {
+  elapsed = if start.is_set_up { began - start.last_success } else { 0s }
+  @timers.key_scan(start.timers, start.keypad.keys, @keypad.keys, reading, elapsed, pin)
+}
+
+spec fn has_read_low_and_still(pin: Pin) -> Bool {
+  (any Expander.read_levels() returned :value(levels) { not is_set(levels, pin) })
+    and any Expander.read_capture() returned :value(edges) { not is_set(edges, pin) }
+}
 
 spec fn Scanner.is_pending(self, pin: Pin) -> Bool { @keypad.keys[pin].pending is not none }
 

@@ -4,6 +4,7 @@ must not panic
 
 import ./debounce { Key, Sample }
 import ./keypad { Event, Pin, Reading, has_pin, pin_count }
+import ./timed_rules { KeyScan, due_at, is_on }
 
 pub type PositiveTime = Duration where it > 0s
 
@@ -119,8 +120,17 @@ pub fn Timers.advance(
   reading: Reading,
   elapsed: Duration,
 ) -> List<Event> {
+  spec start = old self
   claim @timing == old @timing
-  claim every event in result { event.is_timed() }
+  claim every pin: Pin {
+    @key_scan(start, was, now, reading, elapsed, pin).keeps_time()
+  }
+
+  claim every event: Event {
+    result.has(event) == @key_scan(start, was, now, reading, elapsed, event.pin()).gives(event)
+  }
+
+  claim every event in result { event.is_timed() and is_on(event, @timing) }
   claim every later in 0..result.size {
     every earlier in 0..later { result[earlier].pin() < result[later].pin() }
   }
@@ -128,7 +138,24 @@ pub fn Timers.advance(
   var events = List<Event>()
   for pin in 0..pin_count {
     invariant @timing == old @timing
-    invariant every event in events { event.is_timed() and event.pin() < pin }
+    invariant every other: Pin {
+      if other < pin {
+        @key_scan(start, was, now, reading, elapsed, other).keeps_time()
+      } else {
+        @keys[other] == start.keys[other]
+      }
+    }
+
+    invariant every event: Event {
+      events.has(event)
+        == (event.pin() < pin
+          and @key_scan(start, was, now, reading, elapsed, event.pin()).gives(event))
+    }
+
+    invariant every event in events {
+      event.is_timed() and is_on(event, @timing) and event.pin() < pin
+    }
+
     invariant every later in 0..events.size {
       every earlier in 0..later { events[earlier].pin() < events[later].pin() }
     }
@@ -142,11 +169,50 @@ pub fn Timers.advance(
   events
 }
 
+// One key's part in an `advance` from `start` to this.
+pub spec fn Timers.key_scan(
+  self,
+  start: Timers,
+  was: [Key; pin_count],
+  now: [Key; pin_count],
+  reading: Reading,
+  elapsed: Duration,
+  pin: Pin,
+) -> KeyScan {
+  KeyScan {
+    pin,
+    timing: start.timing,
+    reading,
+    elapsed,
+    was: was[pin],
+    now: now[pin],
+    before: start.keys[pin],
+    after: @keys[pin],
+  }
+}
+
+// How much longer the key has to be held for this event, if it's held and has that to come.
+pub spec fn Timers.time_until(self, event: Event, keys: [Key; pin_count]) -> Duration? {
+  (key, hold) = (keys[event.pin()], @keys[event.pin()].hold)
+  if not key.is_pressed or key.pending is not none { return none }
+  (try due_at(event, hold, @timing)) - hold.time
+}
+
 // How much longer the keys have to be held until one has an event, or none if no held key has one
 // to come.
 pub fn Timers.time_to_next(self, keys: [Key; pin_count]) -> Duration? {
+  claim every event: Event {
+    if @time_until(event, keys) is some(left) { result is some(time) and time <= left }
+  }
+
   var soonest: Duration? = none
   for pin in 0..pin_count {
+    invariant every event: Event {
+      if event.pin() < pin and @time_until(event, keys) is some(left) {
+        soonest is some(time) and time <= left
+      }
+    }
+
     if is_held(keys[pin]) {
       soonest = sooner(soonest, @keys[pin].hold.time_to_next(pin, @timing))
     }
