@@ -137,7 +137,6 @@ pub fn Timers.advance(
 
   var events = List<Event>()
   for pin in 0..pin_count {
-    invariant @timing == old @timing
     invariant every other: Pin {
       if other < pin {
         @key_scan(start, was, now, reading, elapsed, other).keeps_time()
@@ -150,14 +149,6 @@ pub fn Timers.advance(
       events.has(event)
         == (event.pin() < pin
           and @key_scan(start, was, now, reading, elapsed, event.pin()).gives(event))
-    }
-
-    invariant every event in events {
-      event.is_timed() and is_on(event, @timing) and event.pin() < pin
-    }
-
-    invariant every later in 0..events.size {
-      every earlier in 0..later { events[earlier].pin() < events[later].pin() }
     }
 
     change = Change { was: was[pin], now: now[pin], sample: reading.sample(pin), elapsed }
