@@ -1,5 +1,5 @@
 #!/bin/sh
-# Two ways to lose an edge have to be refused by the compiler.
+# Two ways to lose an edge, and a time that isn't positive, have to be refused by the compiler.
 set -eu
 mkdir -p tmp
 trap 'rm -f tmp/misuse.stet' EXIT
@@ -32,3 +32,17 @@ pub fn forget(reading: Reading) -> u16 {
   capture.reading.edges
 }
 END
+
+for setting in \
+  "long_press_time: 0s" \
+  "repeat: keyscan.Repeat { pins: 1, delay: 0s, interval: 1s }" \
+  "repeat: keyscan.Repeat { pins: 1, delay: 1s, interval: 0s }" \
+  "stuck_time: 0s" \
+  "chatter_time: 0s"
+do
+  refused "$setting" literal-range <<END
+import keyscan { Settings }
+
+pub fn settings() -> Settings { Settings { $setting } }
+END
+done

@@ -256,6 +256,41 @@ test "an outage pauses the unsettled time, and doesn't start it again" {
     == [(417, :chattering(3)), (619, :blip(3))]
 }
 
+test "sixteen keys' timed events come in the order of their pins, and not of their presses" {
+  var bench = Bench(), scanner = Scanner(Settings { ..settings, pins: 0xffff, stuck_time: 1s })
+  for pin in 0..16 { bench.fake.press(pin, after: (15 - pin) * 3ms) }
+  expect bench.poll_until(edit scanner, 100).size == 16
+  _ = tasks.sleep(500ms)
+  expect (with Expander = edit bench { scanner.scan() })
+    == List.filled_by(16, pin => if pin == 5 { Event.repeat(5) } else { Event.long_press(pin) })
+}
+
+test "the shortest times give one event in a scan, and the longest give none" {
+  var quick = Bench()
+  quick.hold(3, 100, 130)
+  repeat = Repeat { pins: 0xffff, delay: 1us, interval: 1us }
+  expect quick.run(500, Settings { ..settings, repeat })
+    == [(124, :pressed(3)), (126, :repeat(3)), (128, :repeat(3)), (154, :released(3))]
+
+  var slow = Bench()
+  slow.hold(3, 100, 900)
+  slow.hold(5, 100, 900)
+  forever = Duration.from_ms(Int.max_value())
+  expect slow.run(1000, Settings {
+    ..settings,
+    long_press_time: forever,
+    repeat: Repeat { pins: 0b10_0000, delay: 300ms, interval: forever },
+    stuck_time: forever,
+  })
+    == [
+      (124, :pressed(3)),
+      (124, :pressed(5)),
+      (424, :repeat(5)),
+      (924, :released(3)),
+      (924, :released(5)),
+    ]
+}
+
 test "the times have to be positive" {
   expect PositiveTime.of(each(0s, -1us)) is none and PositiveTime.of(1us) is not none
 }
