@@ -3,7 +3,8 @@
 A Stet package that scans up to 16 keys behind a serial I/O expander, debounces them, and reports
 presses and releases. It listens for the expander's interrupt and also polls on a timer, so a missed
 interrupt only delays an edge, though a very short tap may then be a blip and not a press (see
-below). It comes with a fake expander for testing your keypad logic.
+below). It can also report long presses, repeats, and stuck or chattering keys. It comes with a fake
+expander for testing your keypad logic.
 
 ## Using it
 
@@ -11,16 +12,27 @@ Add it with `stet add DIR acme/keyscan`, and write `may use Clock` under its ent
 If your tests use the fake, which sleeps, write `may use Clock, tasks`.
 
 ```stet
-import acme/keyscan { Expander, Scanner, Settings }
+import acme/keyscan { Expander, Repeat, Scanner, Settings }
 import tasks
 
 fn watch_keys() {
-  var scanner = Scanner(Settings { pins: 0x0fff })
+  var scanner = Scanner(Settings {
+    pins: 0x0fff,
+    long_press_time: 1s,
+    repeat: Repeat { pins: 0b11, delay: 400ms, interval: 100ms },  // The arrows, on pins 0 and 1.
+    stuck_time: 30s,
+    chatter_time: 500ms,
+  })
+
   loop {
     scanner.poll(event => match event {
       :pressed(pin) => Console.print("key {pin} down")
       :released(pin) => Console.print("key {pin} up")
       :blip(_) => {}
+      :long_press(pin) => Console.print("key {pin} held")
+      :repeat(pin) => Console.print("key {pin} again")
+      :stuck(pin) => Log.line("key {pin} is jammed")
+      :chattering(pin) => Log.line("key {pin} is worn")
     }) catch :bus_failed {
       Log.line("the keypad didn't answer")
       _ = tasks.sleep(10ms)  // A poll can fail at once, so don't retry in a tight loop.
@@ -40,6 +52,8 @@ the edges of all sixteen, so two scanners would hide each other's bounce.
 | `poll(report)` | Waits for an interrupt or the timer, scans, and goes on for up to the debounce time if it found edges. |
 | `scan()` | Reads once and returns the events, for an event loop of your own. Call it on each interrupt and at `next_scan`. |
 | `is_pressed(pin)` | Gives a key's reported state. |
+| `is_stuck(pin)` | Is true from a key's stuck report until its release. |
+| `is_chattering(pin)` | Is true from a key's chattering report until it settles. |
 
 `poll` and `scan` fail with `:bus_failed`, `:timed_out` or `:canceled`, and can then be called again.
 
@@ -48,6 +62,10 @@ the edges of all sixteen, so two scanners would hide each other's bounce.
 | `pins` | `0xffff` | Bit n is set if pin n has a key. The others are ignored. |
 | `debounce` | `20ms` | How long a pin has to keep still before it's reported. |
 | `poll_interval` | `30ms` | How long to go between scans if no interrupt comes. |
+| `long_press_time` | off | How long a key has to be held for a long press. |
+| `repeat` | off | The `pins` whose keys repeat, the `delay` before the first repeat, and the `interval` between them. |
+| `stuck_time` | off | How long a key has to be held to be stuck. |
+| `chatter_time` | off | How long a key has to be unsettled before another move means that it's chattering. |
 
 A **blip** says that a pin moved, or may have, and came to rest where it was. The expander doesn't
 record how long a pin was low, so a tap that ends before it's confirmed is a blip and not a press. A
@@ -55,6 +73,33 @@ key is sure to be pressed if it's held still for longer than `debounce`, plus `p
 interrupt is missed, plus the time of four scans. With the defaults, that's about 20 ms, or 50 ms
 after a missed interrupt. It assumes that you keep polling, so hand slow work to another task, and
 that the bus works.
+
+## Long presses, repeats, and stuck or chattering keys
+
+Each of these four *timed events* comes only if its setting is on.
+
+| Event | When it comes |
+|-|-|
+| `:long_press(pin)` | Once in a press, when the held time reaches `long_press_time`. A key that repeats gets none. |
+| `:repeat(pin)` | When the held time reaches `delay`, and then whenever it has grown by `interval` since the last repeat. A late scan gives just one. |
+| `:stuck(pin)` | Once in a press, when the held time reaches `stuck_time`. No long press or repeat comes with it or after it. The key stays pressed until its release. |
+| `:chattering(pin)` | When a scan finds that the key has moved again, and its unsettled time has reached `chatter_time`. It comes once until the key settles. |
+
+A key is *unsettled* from the scan that finds an edge, or counts one for a failed transfer, until its
+press, release or blip. Two times grow from the start of one successful scan to the start of the
+next, if none failed between them:
+
+- **Held time** grows if both scans left the key pressed and settled. It starts from zero at the
+  press. A blip or an outage pauses it.
+- **Unsettled time** grows if both left the key unsettled. It goes back to zero when the key settles.
+
+A scan gives its presses, releases and blips first, and then its timed events in the order of their
+pins. `next_scan` allows for the next long press, repeat or stuck report, so they come on time
+whatever the poll interval. No extra scan is made for chatter.
+
+**Two ordinary edges look like chatter to a caller who leaves the chatter time between scans.** So
+can just one, if it comes between a scan's two reads, or while a bus that keeps failing has left the
+key unsettled for that long.
 
 ## Bus faults and loss of power
 
@@ -119,9 +164,9 @@ These are proved of the `Scanner` that you call, for all sixteen pins, any setti
 from the expander.
 
 - **No edge is lost.** Every edge that a scan reads on a key's pin is then pending for that key, even
-  if the scan fails, and stays pending until a scan returns an event for it. If any transfer
-  fails, or the capture's read is cut short, that counts as an edge on every key. `poll` passes on
-  every event of its scans, once and in order, even if it then fails.
+  if the scan fails, and stays pending until a scan returns its press, release or blip. If any
+  transfer fails, or the capture's read is cut short, that counts as an edge on every key. `poll`
+  passes on every event of its scans, once and in order, even if it then fails.
 - **Presses and releases alternate.** Keys start as released, and a scan returns a press or a release
   exactly when the key's state changes.
 - **A press needs the debounce time that you set.** A key is pressed only if an earlier scan saw its
@@ -131,11 +176,18 @@ from the expander.
 - **One poll brings the keys back in line.** When a poll succeeds, each key whose pin it saw keep
   still is reported as its pin is, with or without an interrupt. So is a key whose pin a successful
   `scan` has seen keep still for the debounce time. What the other pins do makes no difference.
-- **A late scan doesn't swap keys.** Its events are in the order in which their pins were seen to
-  come to rest, and by pin where that's a tie.
+- **A late scan doesn't swap keys.** Its presses, releases and blips are in the order in which their
+  pins were seen to come to rest, and by pin where that's a tie. Its timed events follow, by pin.
+- **Timed events come exactly when they're due.** Each `scan` keeps the held and unsettled times as
+  described above, and returns a timed event just if the table calls for it. One whose setting is
+  off never comes. `is_stuck` and `is_chattering` last as long as they say.
+- **Nothing repeats once the finger has lifted, or on a dead bus.** A long press, a repeat or a stuck
+  report comes only between a key's press and its release, from a scan that read its pin low and
+  with no edge. A failed scan adds to neither time, and makes no key stuck or chattering.
 - **A missed interrupt can't put off a scan.** The next one is due within the poll interval, and after
-  a successful scan, as soon as any key could settle. `poll` asks to wait no longer than that,
-  and makes a scan that's due even if its wait is broken.
+  a successful scan, as soon as any key could settle, or a settled key's long press, repeat or stuck
+  report is due. `poll` asks to wait no longer than that, and makes a scan that's due even if its
+  wait is broken.
 - **Bus faults are reported.** `poll` and `scan` fail exactly when a transfer or a wait goes wrong,
   with the error for that fault. A broken wait doesn't count if a scan was already due. A failed
   scan settles no key, and the next one writes the interrupt mask before it reads.
@@ -169,8 +221,11 @@ uneven transfers. Nothing has run on real hardware.
 - That the time to a retry doubles with each failure in a row, and that `poll` keeps to `scan`'s
   times for retries and for the mask.
 - That the interrupts come back after an outage that no transfer met.
+- That `poll` gives the timed events on time, and doesn't go on just because a key is held.
+- That the timed events change no other event, and bring a scan forward only for a long press, a
+  repeat or a stuck report. With their settings off, nothing changes.
 - How soon events come, and their order from one scan to the next.
 - The fake itself: its waveforms to the millisecond, its interrupts, its faults and its outages.
 
-At run time, `Settings` is checked for a negative debounce time or a poll interval that isn't
+At run time, `Settings` is checked for a negative debounce time or any other time that isn't
 positive, unless the compiler can rule those out.
