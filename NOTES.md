@@ -2,29 +2,55 @@
 
 ## Open questions about the spec
 
-None.
+The ticket says that a key that's turned back on "starts as every key does at the first scan". In
+three cases that would break a rule below which the ticket doesn't name, so the rule was kept. The key
+still gives nothing while it's off. Is each of these what you want?
+
+- **It was pressed when it was turned off.** Starting as released would give two presses in a row
+  (rule 3), and a made-up release would break rule 2. So it stays pressed. Once it's back on, it gets
+  its release, or a blip in place of a second press if it's down.
+- **It was unsettled when it was turned off.** Forgetting that would lose an edge that was read
+  (rule 1). So once it's back on, it gets a press, a release or a blip.
+- **It's turned on after a failed transfer, before any scan has succeeded.** The outage may not be
+  over, and could hide a tap of a key that's now on (rule 6). So it gets a press, a release or a blip
+  with the other keys.
 
 ## Rules that must always hold
 
-1. No edge is lost. Each one that was read is either in a reported press, release or blip, or still
-   pending for its key.
+1. No edge is lost. Each one that was read while its key was on is either in a reported press,
+   release or blip, or still pending for its key, even if that has since been turned off.
 2. A key is reported pressed or released only after its pin has been seen to keep still at that
    level for the debounce time, with no failed transfer in that time.
-3. Each key's presses and releases alternate, starting with a press.
-4. After a missed interrupt, the next poll brings every key's reported state back in line with its pin.
+3. Each key's presses and releases alternate, starting with a press, however it's turned off and on.
+4. After a missed interrupt, the next poll brings every key that's on back in line with its pin.
 5. A key that chatters or sticks never holds up the other keys.
-6. Once a transfer has failed, every key gets a press, a release or a blip when the bus works again
-   and its pin keeps still, so no tap in that outage goes unmentioned.
+6. Once a transfer has failed, every key that's on gets a press, a release or a blip when the bus
+   works again and its pin keeps still, so no tap in that outage goes unmentioned.
 7. On a bus with no faults and no outages, riding them out costs only the mask's write each second.
 8. A long press, a repeat or a stuck report comes only between a key's press and its release, from a
    scan that read its pin low and still, and never before its time.
 9. A dead bus never makes a key chattering or stuck.
 10. With long presses, repeats, stuck keys and chatter turned off, they change no event or transfer.
+11. A key that's off gives no event, and once the mask has been written it causes no scan.
+12. A tap that begins and ends while its key is off is never a press.
+13. Turning one key off or on never loses another key's edge, and never restarts or pauses its
+    debounce time, held time or unsettled time.
+14. For a program that never turns a key off, being able to changes no event or transfer.
 
 ## Other rules
 
 - Every key starts as released. One that's held from the start is pressed after the debounce time,
   and an edge that was captured before the first scan is reported like any other.
+- Every key starts on. The user gives all the keys that are on at once, and bits for pins with no key
+  are dropped. That touches no register and can't fail. Giving the same keys again changes nothing.
+- An edge that's read while its key is off is dropped, even if the pin moved before it was turned off.
+  One that's still in the capture when the key is back on is reported like any other.
+- A key that's turned back on starts as at the first scan, apart from the three cases at the top. Its
+  debounce time always starts again, even if no scan was made while it was off.
+- Turning a key off ends its unsettled time and its chattering. If it's pressed, its press goes on: it
+  stays stuck if it was, and its held time is paused until it has settled after being turned on.
+- After the keys that are on change, the next scan is due at once, unless the last one failed, when
+  the retry keeps its time. With every key off, the timer's scans go on.
 - A tap that no scan confirmed is a blip, and never a press. The default poll interval is 30 ms, so
   a missed interrupt can make a blip of a tap under 50 ms.
 - A blip waits for the debounce time, as a press does.
@@ -51,13 +77,14 @@ None.
 - After a successful scan, the next is due by the time of any settled key's next long press, repeat
   or stuck report. No scan is made for chatter, and a poll doesn't go on for a held key.
 - A failed or malformed transfer, of the capture, the levels or the mask, counts as an edge on every
-  key. Its debounce time starts again once the bus answers, and a key that hasn't changed gets a
-  blip. A cancel or a deadline counts so only in the read of the capture, and a broken wait never.
+  key that's on. Its debounce time starts again once the bus answers, and a key that hasn't changed
+  gets a blip. A cancel or a deadline counts so only in the read of the capture, and a broken wait never.
 - After a scan that fails, for any reason, the next is due 5 ms after that scan began. Each further
   failure in a row doubles that, up to the poll interval, and a successful scan sets it back. An
   interrupt still starts a scan sooner. A wait that fails isn't a failed scan.
-- A scan first writes the interrupt mask if it's the first, follows a failed one, or begins a second
-  or more after the last that wrote it began. No extra scan is made for that.
+- The interrupt mask has the keys that are on. A scan first writes it if it's the first, follows a
+  failed one or a change of those keys, or begins a second or more after the last that wrote it
+  began. No extra scan is made for its age.
 - A failed or malformed answer from the expander is `:bus_failed`. If the wait for the interrupt is
   malformed, `poll` fails at once, unless a scan was already due. Then it scans as usual.
 - The debounce time can be zero but not negative, and every other time in the settings has to be
