@@ -17,14 +17,30 @@ pub type Outcome = pressed | released | blip
 // level that wasn't read is never guessed, since an edge between two later reads could confirm it.
 pub data Pending { is_low: Bool?, since: MonotonicTime }
 
-pub data Key { is_pressed: Bool = false, pending: Pending? = none }
+pub data Key {
+  is_pressed: Bool = false,
+  pending: Pending? = none,
+
+  // It's owed a press, a release or a blip, but nothing is known of its pin and nothing is being
+  // timed. Its next sample counts as an edge.
+  is_deferred: Bool = false,
+}
+
+// It has an edge, read or counted, that hasn't been reported yet.
+pub spec fn Key.is_owed(self) -> Bool { @pending is not none or @is_deferred }
+
+// Returns the key as it has to be kept while it gets no samples. One that's released and settled is
+// as good as new. Any other can't start afresh, since that would lose its edge or its release.
+pub fn Key.suspend(self) -> Key {
+  Key { is_pressed: @is_pressed, is_deferred: @is_deferred or @is_pressed or @pending is not none }
+}
 
 pub data Step { key: Key, outcome: Outcome? = none }
 
 // Returns the key as it is after a sample, and what to report of it.
 pub fn Key.step(self, sample: Sample, debounce: Duration) -> Step {
   // An edge becomes pending, and what's pending stays so until it's reported.
-  claim if sample.has_edge { result.key.pending is not none }
+  claim if sample.has_edge or @is_deferred { result.key.pending is not none }
   claim if @pending is not none { result.key.pending is not none or result.outcome is not none }
 
   // The reported state changes exactly when a press or a release says so.
@@ -34,7 +50,7 @@ pub fn Key.step(self, sample: Sample, debounce: Duration) -> Step {
   // A level can differ with no edge, if the pin moved after the capture was read, or the key is
   // held down from the start.
   was_low = if @pending is some(pending) { pending.is_low } else { some(@is_pressed) }
-  if sample.has_edge or (sample.is_low is not none and sample.is_low != was_low) {
+  if sample.has_edge or @is_deferred or (sample.is_low is not none and sample.is_low != was_low) {
     // The edge may have come at any time until the scan ended.
     restarted = Pending { is_low: sample.is_low, since: sample.ended }
     return Step { key: Key { is_pressed: @is_pressed, pending: restarted } }

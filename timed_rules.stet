@@ -36,7 +36,7 @@ pub spec fn is_on(event: Event, timing: Timing) -> Bool {
 }
 
 spec fn KeyScan.stayed_held(self) -> Bool {
-  @was.is_pressed and @was.pending is none and @now.is_pressed and @now.pending is none
+  @was.is_pressed and not @was.is_owed() and @now.is_pressed and not @now.is_owed()
 }
 
 spec fn KeyScan.stayed_unsettled(self) -> Bool {

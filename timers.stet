@@ -62,7 +62,9 @@ fn Hold.grow(edit self, elapsed: Duration, pin: Pin, timing: Timing) -> Event? {
 
 fn has_reached(time: Duration, due: Duration?) -> Bool { due is some(limit) and time >= limit }
 
-fn is_held(key: Key) -> Bool { key.is_pressed and key.pending is none }
+fn is_held(key: Key) -> Bool {
+  key.is_pressed and key.pending is none and not key.is_deferred
+}
 
 // A key's edges since it was last settled.
 pub data Unrest { time: Duration = 0s, is_chattering: Bool = false }
@@ -185,7 +187,7 @@ pub spec fn Timers.key_scan(
 // How much longer the key has to be held for this event, if it's held and has that to come.
 pub spec fn Timers.time_until(self, event: Event, keys: [Key; pin_count]) -> Duration? {
   (key, hold) = (keys[event.pin()], @keys[event.pin()].hold)
-  if not key.is_pressed or key.pending is not none { return none }
+  if not key.is_pressed or key.is_owed() { return none }
   (try due_at(event, hold, @timing)) - hold.time
 }
 
