@@ -53,18 +53,27 @@ pub fn Capture.new(reading: Reading) -> Capture { Capture { reading } }
 
 pub type Keypad {
   pub readonly wired: u16,
+  pub readonly on: u16,  // The wired pins whose keys are on.
   pub readonly debounce: Duration,
   pub readonly keys: [Key; pin_count],
 }
 
 pub fn Keypad.new(wired: u16, debounce: Duration) -> Keypad {
-  Keypad { wired, debounce, keys: [Key {}; pin_count] }
+  Keypad { wired, on: wired, debounce, keys: [Key {}; pin_count] }
 }
 
-// What a reading does to one key. A pin with no key is ignored.
+// Turns on the keys of these pins, and suspends the others.
+pub fn Keypad.set_on(edit self, pins: u16) {
+  @on = pins & @wired
+  for pin in 0..pin_count {
+    if not has_pin(@on, pin) { @keys[pin] = @keys[pin].suspend() }
+  }
+}
+
+// What a reading does to one key. A pin with no key, or whose key is off, is ignored.
 pub fn Keypad.step(self, pin: Pin, reading: Reading) -> Step {
   key = @keys[pin]
-  if has_pin(@wired, pin) { key.step(reading.sample(pin), @debounce) } else { Step { key } }
+  if has_pin(@on, pin) { key.step(reading.sample(pin), @debounce) } else { Step { key } }
 }
 
 pub spec fn Keypad.gives(self, event: Event, reading: Reading) -> Bool {
@@ -122,7 +131,7 @@ data Settled { event: Event, since: MonotonicTime }
 // Returns the events of the keys that have now settled, in the order in which they came to rest.
 pub fn Keypad.merge(edit self, take capture: Capture) -> List<Event> {
   // Each key takes its own step, whatever the others do.
-  claim @wired == old @wired and @debounce == old @debounce
+  claim @wired == old @wired and @on == old @on and @debounce == old @debounce
   claim every pin: Pin { @keys[pin] == (old self).step(pin, old capture.reading).key }
 
   // Each outcome is reported once, and nothing else is.
@@ -146,7 +155,7 @@ pub fn Keypad.merge(edit self, take capture: Capture) -> List<Event> {
   Capture { reading } = take capture
   var settled = List<Settled>()
   for pin in 0..pin_count {
-    invariant @wired == old @wired and @debounce == old @debounce
+    invariant @wired == old @wired and @on == old @on and @debounce == old @debounce
     invariant every other: Pin {
       @keys[other]
         == if other < pin { (old self).step(other, reading).key } else { old @keys[other] }

@@ -105,8 +105,9 @@ pub unique type Scanner {
   // When the last scan that succeeded began.
   last_success: MonotonicTime = MonotonicTime.distant_past(),
 
-  // When the last scan that wrote the interrupt mask began.
-  mask_written: MonotonicTime = MonotonicTime.distant_past(),
+  // When the last scan that wrote the interrupt mask began, or none if no scan has written it for
+  // the keys that are now on.
+  mask_written: MonotonicTime? = none,
 
   // How soon to try again if the next scan fails, unless the poll interval is shorter.
   retry_delay: Duration = first_retry_delay,
@@ -171,9 +172,28 @@ pub fn Scanner.is_stuck(self, pin: Pin) -> Bool { @timers.keys[pin].hold.is_stuc
 // Whether the key has been reported chattering, and hasn't yet settled.
 pub fn Scanner.is_chattering(self, pin: Pin) -> Bool { @timers.keys[pin].unrest.is_chattering }
 
+// Bit n is set if pin n has a key, and that key is on.
+pub fn Scanner.keys_on(self) -> u16 { @keypad.on }
+
+// Turns on the keys whose bits are set, and turns off the rest. Bits for pins with no key are
+// dropped. A key that's off gives no events, and the next scan leaves it out of the interrupt mask.
+//
+// A key that's turned back on starts as it did at the first scan, unless it was pressed or
+// unsettled when it was turned off. Then it's owed a press, a release or a blip, and gets that once
+// its pin has kept still for the debounce time.
+pub fn Scanner.set_keys_on(edit self, pins: u16) uses nothing {
+  if (pins & @keypad.wired) == @keypad.on { return }
+  @keypad.set_on(pins)
+  @timers.set_on(@keypad.on)
+  @mask_written = none
+
+  // After a failure, the retry keeps its time.
+  if @is_set_up { @next_scan = MonotonicTime.distant_past() }
+}
+
 // Waits for an interrupt or the timer, and scans. If any keys are then pending, it goes on scanning
 // for up to the debounce time, until each has settled or moved again. So when it succeeds, every
-// key whose pin kept still during the call is reported as its pin is. Call it in a loop.
+// key that's on and kept still during the call is reported as its pin is. Call it in a loop.
 //
 // Each event goes to `report` as soon as it's known, so a later failure loses none. A poll can fail
 // without having waited, so pause before the next.
@@ -215,7 +235,7 @@ pub fn Scanner.poll(edit self, report: fn(Event)) fails ScanError uses Clock, Ex
   claim if succeeds and is_clock_steady() and is_in_order(@readings) {
     every pin: Pin {
       every is_low: Bool {
-        if is_set(@keypad.wired, pin) and kept_level(@readings, pin, is_low, first) {
+        if is_set(@keypad.on, pin) and kept_level(@readings, pin, is_low, first) {
           @is_settled(pin, is_low)
         }
       }
@@ -243,7 +263,7 @@ pub fn Scanner.poll(edit self, report: fn(Event)) fails ScanError uses Clock, Ex
 // So is one that a failed transfer may have hidden.
 spec fn Scanner.has_kept_edges(self, start: Keypad) -> Bool {
   every pin: Pin {
-    if start.keys[pin].pending is not none or (is_set(start.wired, pin) and may_have_moved(pin)) {
+    if start.keys[pin].pending is not none or (is_set(start.on, pin) and may_have_moved(pin)) {
       @is_pending(pin) or keypad.has_event(pin, reported(report_one.calls))
     }
   }
@@ -329,7 +349,7 @@ pub fn Scanner.scan(edit self) -> List<Event> fails ScanError uses Clock, Expand
   // Every edge that's read is then pending for its key, even if the scan fails.
   claim every Expander.read_capture() returned answer {
     every pin: Pin {
-      if is_set(old @keypad.wired, pin) and may_have_edge(answer, pin) { @is_pending(pin) }
+      if is_set(old @keypad.on, pin) and may_have_edge(answer, pin) { @is_pending(pin) }
     }
   }
 
@@ -337,7 +357,7 @@ pub fn Scanner.scan(edit self) -> List<Event> fails ScanError uses Clock, Expand
   // blip, and none is given until the bus has worked for the debounce time.
   claim if has_failed_transfer() {
     @adds_blind_reading_to(old @readings)
-      and every pin: Pin { not is_set(@keypad.wired, pin) or @is_pending(pin) }
+      and every pin: Pin { not is_set(@keypad.on, pin) or @is_pending(pin) }
   } except [Expander]
 
   claim if succeeds {
@@ -395,7 +415,7 @@ pub fn Scanner.scan(edit self) -> List<Event> fails ScanError uses Clock, Expand
   claim if succeeds and is_in_order(@readings) {
     every pin: Pin {
       every is_low: Bool {
-        if is_set(@keypad.wired, pin) and held_level(@readings, pin, is_low, @keypad.debounce) {
+        if is_set(@keypad.on, pin) and held_level(@readings, pin, is_low, @keypad.debounce) {
           @is_settled(pin, is_low)
         }
       }
@@ -465,18 +485,19 @@ pub fn Scanner.scan(edit self) -> List<Event> fails ScanError uses Clock, Expand
   // The first scan, and the one after a failure, enable the keys' interrupts before they read.
   claim @is_set_up == succeeds
   claim before Expander.read_capture() {
-    old @is_set_up or Expander.write_interrupt_mask(old @keypad.wired) returned :done
+    old @is_set_up or Expander.write_interrupt_mask(old @keypad.on) returned :done
   } except [Expander]
 
-  // So does a scan that begins a second or more after the last that did, and no other.
+  // So does the first since the keys that are on changed, one that begins a second or more after
+  // the last that did, and no other.
   claim before Expander.write_interrupt_mask(_) { Expander.read_capture never called } except [
     Expander,
   ]
   claim scan_began() is some(began)
-    and if not old @is_set_up or began - old @mask_written >= 1s {
+    and if not old @is_set_up or old @mask_written is not some(written) or began - written >= 1s {
       @mask_written == began
         and Expander.write_interrupt_mask called
-        and (fails or Expander.write_interrupt_mask(old @keypad.wired) returned :done)
+        and (fails or Expander.write_interrupt_mask(old @keypad.on) returned :done)
     } else {
       @mask_written == old @mask_written and Expander.write_interrupt_mask never called
     } except [Expander]
@@ -518,9 +539,10 @@ pub fn Scanner.scan(edit self) -> List<Event> fails ScanError uses Clock, Expand
 
   // An expander that stops answering may have lost power, and its interrupt mask with it.
   was_set_up = replace(edit @is_set_up, false)
-  needs_mask = not was_set_up or began - @mask_written >= mask_lifetime
+  needs_mask =
+    not was_set_up or @mask_written is not some(written) or began - written >= mask_lifetime
   if needs_mask { @mask_written = began }
-  (capture, error) = if needs_mask { set_up_and_read(@keypad.wired) } else { read_registers() }
+  (capture, error) = if needs_mask { set_up_and_read(@keypad.on) } else { read_registers() }
   prove error is none or capture.reading.levels is none
   proof history.add_reading(@keypad, @readings, capture.reading)
   @readings = proof_only(@readings + [capture.reading])

@@ -114,6 +114,13 @@ pub type Timers { pub readonly timing: Timing, pub readonly keys: [Timer; pin_co
 
 pub fn Timers.new(timing: Timing) -> Timers { Timers { timing, keys: [Timer {}; pin_count] } }
 
+// Ends the unsettled time of each key that's off. A press goes on, so its hold is kept.
+pub fn Timers.set_on(edit self, pins: u16) {
+  for pin in 0..pin_count {
+    if not has_pin(pins, pin) { @keys[pin].unrest = Unrest {} }
+  }
+}
+
 // Takes in a successful scan, and returns the events that are due, in the order of their pins.
 pub fn Timers.advance(
   edit self,

@@ -11,6 +11,7 @@ pub type Bench {
   pub failing_captures: List<Int> = [],  // A read that begins at one of these times doesn't arrive.
   pub scans: List<Int> = [],             // When each scan began.
   pub mask_writes: List<Int> = [],       // When each write of the mask began.
+  pub masks: List<u16> = [],             // What each of those writes held.
 }
 
 pub fn Bench.new() -> Bench {
@@ -42,6 +43,7 @@ pub Bench is Expander {
 
   fn write_interrupt_mask(edit self, pins: u16) -> Expander.write_interrupt_mask {
     @mask_writes.push(@now())
+    @masks.push(pins)
     with Expander = edit @fake { Expander.write_interrupt_mask(pins) }
   }
 

@@ -1,0 +1,184 @@
+// Turning keys off and on, to the millisecond. Times are in ms from the first poll, pins 3 and 5
+// have keys, and each transfer takes 1 ms. So a write of the mask lands 1 ms after it begins.
+
+import keyscan { Event, Expander, Pin, Repeat, Scanner, Settings }
+import tasks
+import ./bench { Bench }
+
+const key_3: u16 = 1 << 3
+const key_5: u16 = 1 << 5
+const both = key_3 | key_5
+const settings = Settings { pins: both }
+const long_presses = Settings { pins: both, long_press_time: 500ms }
+
+// Polls until `end`. Each switch gives the keys that are on from the poll that ends at its time.
+fn Bench.run(
+  edit self,
+  switches: [(Int, u16)],
+  end: Int,
+  chosen: Settings = settings,
+) -> List<(Int, Event)> {
+  var scanner = Scanner(chosen), events = List<(Int, Event)>()
+  for (at, pins) in switches {
+    events.append(@poll_until(edit scanner, at))
+    expect @now() == at
+    scanner.set_keys_on(pins)
+  }
+
+  events + @poll_until(edit scanner, end)
+}
+
+// Scans once, as a user's own loop would.
+fn Bench.scan_at(edit self, edit scanner: Scanner, at: Int) -> List<Event> {
+  _ = tasks.sleep((at - @now()) * 1ms)
+  with Expander = edit self { scanner.scan() }
+}
+
+// The pin changes every 1 ms from `from`, and is high again from `until` - 1.
+fn Bench.rattle(edit self, pin: Pin, from: Int, until: Int) {
+  for at in from..until by 2 { @hold(pin, at, at + 1) }
+}
+
+test "a key that's off is left out of the mask, and gives no events" {
+  var bench = Bench()
+  bench.hold(3, 100, 200)
+  bench.hold(5, 300, 400)
+  expect bench.run([(62, key_5)], 900) == [(324, :pressed(5)), (424, :released(5))]
+  expect bench.mask_writes == [0, 62] and bench.masks == [both, key_5]
+}
+
+test "a key that's off causes no scan, and the timer's scans go on even if all are off" {
+  var bench = Bench()
+  on = each(key_5, 0)
+  bench.rattle(3, 100, 900)
+  if on == 0 { bench.rattle(5, 100, 900) }
+  expect bench.run([(62, on)], 1200) == []
+  expect bench.scans == [0, 30, 60] + List.filled_by(39, index => 62 + index * 30)
+  expect bench.mask_writes == [0, 62, 1082] and bench.masks == [both, on, on]
+}
+
+test "a key that's held down when it's turned back on is pressed after the debounce time" {
+  var bench = Bench()
+  bench.hold(3, 100, 400)
+  expect bench.run([(62, key_5), (214, both)], 900) == [(239, :pressed(3)), (424, :released(3))]
+  expect bench.mask_writes == [0, 62, 214] and bench.masks == [both, key_5, both]
+}
+
+test "a tap that was read while its key was off is never reported" {
+  var bench = Bench()
+  bench.hold(3, 100, 150)
+  expect bench.run([(62, key_5), (214, both)], 900) == []
+}
+
+test "an edge that's still in the capture when its key is turned back on is a blip" {
+  var bench = Bench(), scanner = Scanner(settings)
+  bench.hold(3, 100, 150)
+  expect bench.scan_at(edit scanner, 0) == []
+  scanner.set_keys_on(key_5)
+  expect bench.scan_at(edit scanner, 62) == []
+  scanner.set_keys_on(both)
+  expect bench.scan_at(edit scanner, 200) == []
+  expect bench.scan_at(edit scanner, 223) == [:blip(3)] and bench.now() == 225
+}
+
+test "turning a key off and on doesn't pause another's held time" {
+  var bench = Bench()
+  bench.hold(5, 100, 800)
+  expect bench.run([(304, key_5), (426, both)], 2000, long_presses)
+    == [(124, :pressed(5)), (624, :long_press(5)), (824, :released(5))]
+}
+
+test "a key that's off gets no blip for a failed transfer" {
+  var bench = Bench()
+  bench.go_dark(80ms, 140ms)
+  expect bench.run([(62, key_5)], 900) == [(182, :blip(5))]
+  expect bench.scans[..9] == [0, 30, 60, 62, 92, 97, 107, 127, 157]
+  expect bench.mask_writes == [0, 62, 97, 107, 127, 157] and bench.masks.last() == key_5
+}
+
+test "a retry keeps its time when a key is turned on" {
+  var bench = Bench()
+  bench.go_dark(80ms, 140ms)
+  expect bench.run([(62, key_5), (108, both)], 900) == [(182, :blip(3)), (182, :blip(5))]
+  expect bench.scans[..9] == [0, 30, 60, 62, 92, 97, 107, 127, 157]
+  expect bench.mask_writes == [0, 62, 97, 107, 127, 157] and bench.masks.last() == both
+}
+
+test "giving the keys that are already on changes nothing, even with a pin that has no key" {
+  var bench = Bench(), scanner = Scanner(settings)
+  expect scanner.keys_on() == both
+  expect bench.poll_until(edit scanner, 62) == []
+  scanner.set_keys_on(both | (1 << 7))
+  expect scanner.keys_on() == both
+  expect bench.poll_until(edit scanner, 92) == []
+  expect bench.scans == [0, 30, 60, 90] and bench.mask_writes == [0]
+}
+
+test "a key can be turned off before the first scan" {
+  var bench = Bench()
+  bench.hold(3, 0, 100)
+  expect bench.run([(0, ~key_3)], 200) == []
+  expect bench.masks == [key_5]
+}
+
+test "a key that's turned off while it's pressed is released only once it's back on" {
+  var bench = Bench(), scanner = Scanner(settings)
+  bench.hold(3, 100, 200)
+  bench.hold(3, 400, 500)
+  expect bench.poll_until(edit scanner, 124) == [(124, :pressed(3))]
+  scanner.set_keys_on(key_5)
+  expect bench.poll_until(edit scanner, 306) == [] and scanner.is_pressed(3)
+  scanner.set_keys_on(both)
+  expect bench.poll_until(edit scanner, 900)
+    == [(331, :released(3)), (424, :pressed(3)), (524, :released(3))]
+}
+
+test "a key that's held while it's turned off and on isn't pressed twice, and its held time pauses" {
+  var bench = Bench()
+  bench.hold(3, 100, 1400)
+
+  // It's held from the scan at 122 to the one at 302, and again from the one at 929. The timer's
+  // scan at 1399 finds its release.
+  expect bench.run([(304, key_5), (906, both)], 2000, long_presses)
+    == [(124, :pressed(3)), (931, :blip(3)), (1251, :long_press(3)), (1423, :released(3))]
+
+  expect bench.scans.filter(at => 304 <= at <= 906)
+    == List.filled_by(21, at => 304 + at * 30) + [906]
+}
+
+test "a key that's unsettled when it's turned off keeps its edge, but not its debounce time" {
+  var bench = Bench(), scanner = Scanner(settings)
+  (until, event) = each((150, Event.blip(3)), (900, Event.pressed(3)))
+  bench.hold(3, 100, until)
+  expect bench.scan_at(edit scanner, 100) == []
+  scanner.set_keys_on(key_5)
+  if each(false, true) { expect bench.scan_at(edit scanner, 160) == [] }
+  scanner.set_keys_on(both)
+  expect bench.scan_at(edit scanner, 200) == []
+  expect bench.scan_at(edit scanner, 223) == [event]
+}
+
+test "a worn key stops chattering when it's turned off, and starts from zero when it's back on" {
+  var bench = Bench(), scanner = Scanner(Settings { ..settings, chatter_time: 50ms })
+  bench.fake.press(3, after: 100ms, bounces: 1000)
+  expect bench.poll_until(edit scanner, 200).map(((_, event)) => event) == [:chattering(3)]
+  scanner.set_keys_on(key_5)
+  expect not scanner.is_chattering(3)
+  expect bench.poll_until(edit scanner, 480) == []
+  scanner.set_keys_on(both)
+  expect bench.scan_at(edit scanner, 600) == [] and bench.scan_at(edit scanner, 649) == []
+  expect bench.scan_at(edit scanner, 652) == [:chattering(3)]
+}
+
+test "a jammed key is still stuck after it's turned off and on, and doesn't repeat again" {
+  repeat = Repeat { pins: key_3, delay: 100ms, interval: 100ms }
+  var bench = Bench(), scanner = Scanner(Settings { ..settings, repeat, stuck_time: 150ms })
+  bench.hold(3, 100, 800)
+  expect bench.poll_until(edit scanner, 274)
+    == [(124, :pressed(3)), (224, :repeat(3)), (274, :stuck(3))]
+  scanner.set_keys_on(key_5)
+  expect bench.poll_until(edit scanner, 306) == [] and scanner.is_stuck(3)
+  scanner.set_keys_on(both)
+  expect bench.poll_until(edit scanner, 900) == [(331, :blip(3)), (824, :released(3))]
+  expect not scanner.is_stuck(3)
+}
