@@ -62,11 +62,16 @@ pub fn Keypad.new(wired: u16, debounce: Duration) -> Keypad {
   Keypad { wired, on: wired, debounce, keys: [Key {}; pin_count] }
 }
 
-// Turns on the keys of these pins, and suspends the others.
-pub fn Keypad.set_on(edit self, pins: u16) {
-  @on = pins & @wired
+// Turns on the keys of these pins, and suspends the others. An outage could hide a tap of a key
+// that's turned on during it, so that key is owed an event, like those that were on all along.
+pub fn Keypad.set_on(edit self, pins: u16, is_in_outage: Bool) {
+  was_on = replace(edit @on, pins & @wired)
   for pin in 0..pin_count {
-    if not has_pin(@on, pin) { @keys[pin] = @keys[pin].suspend() }
+    if not has_pin(@on, pin) {
+      @keys[pin] = @keys[pin].suspend()
+    } else if is_in_outage and not has_pin(was_on, pin) {
+      @keys[pin].is_deferred = true
+    }
   }
 }
 

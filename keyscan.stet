@@ -100,7 +100,8 @@ pub unique type Scanner {
   keypad: Keypad,
   timers: Timers,
   poll_interval: PollInterval,
-  is_set_up: Bool = false,  // The last scan succeeded.
+  is_set_up: Bool = false,     // The last scan succeeded.
+  is_in_outage: Bool = false,  // A transfer has failed, and no scan has succeeded since.
 
   // When the last scan that succeeded began.
   last_success: MonotonicTime = MonotonicTime.distant_past(),
@@ -179,11 +180,11 @@ pub fn Scanner.keys_on(self) -> u16 { @keypad.on }
 // dropped. A key that's off gives no events, and the next scan leaves it out of the interrupt mask.
 //
 // A key that's turned back on starts as it did at the first scan, unless it was pressed or
-// unsettled when it was turned off. Then it's owed a press, a release or a blip, and gets that once
-// its pin has kept still for the debounce time.
+// unsettled when it was turned off, or the bus is failing. Then it's owed a press, a release or a
+// blip, and gets that once its pin has kept still for the debounce time.
 pub fn Scanner.set_keys_on(edit self, pins: u16) uses nothing {
   if (pins & @keypad.wired) == @keypad.on { return }
-  @keypad.set_on(pins)
+  @keypad.set_on(pins, @is_in_outage)
   @timers.set_on(@keypad.on)
   @mask_written = none
 
@@ -551,8 +552,13 @@ pub fn Scanner.scan(edit self) -> List<Event> fails ScanError uses Clock, Expand
   events = @keypad.merge(capture)
 
   // After an error the levels are unknown, so no key settled and there's no event to lose here.
-  if error is some(reason) { fail reason }
+  if error is some(reason) {
+    if reason is :bus_failed { @is_in_outage = true }
+    fail reason
+  }
+
   @is_set_up = true
+  @is_in_outage = false
   @retry_delay = first_retry_delay
 
   // The time around a failed scan doesn't count, since the keys weren't watched in it.

@@ -641,3 +641,18 @@ test "whatever the simulator does to the bus, a held key ends up pressed, once" 
   events.append(poll_for(edit scanner, 200ms))
   expect events.filter(event => event is not :blip(_)) == [:pressed(0)]
 }
+
+test "a canceled scan neither begins nor ends an outage for a key that's then turned on" {
+  var scanner = running_scanner(Settings { pins: 1 })
+  scanner.set_keys_on(0)
+  has_failed = each(false, true)
+  if has_failed {
+    Expander.fail_transfers()
+    expect scanner.scan() fails :bus_failed
+  }
+
+  Expander.read_capture.answer_next(:canceled)
+  expect scanner.scan() fails :canceled
+  scanner.set_keys_on(1)
+  expect poll_for(edit scanner, 100ms) == if has_failed { [:blip(0)] } else { [] }
+}

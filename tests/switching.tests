@@ -104,6 +104,19 @@ test "a retry keeps its time when a key is turned on" {
   expect bench.mask_writes == [0, 62, 97, 107, 127, 157] and bench.masks.last() == both
 }
 
+test "a tap isn't lost if its key was turned on in an outage, after the last failed scan" {
+  var bench = Bench()
+  bench.go_dark(80ms, 140ms)
+  bench.hold(3, 130, 138)
+  expect bench.run([(62, key_5), (128, both)], 900) == [(182, :blip(3)), (182, :blip(5))]
+}
+
+test "a key that's turned on once the bus works again gets no blip for the outage" {
+  var bench = Bench()
+  bench.go_dark(80ms, 140ms)
+  expect bench.run([(62, key_5), (182, both)], 900) == [(182, :blip(5))]
+}
+
 test "giving the keys that are already on changes nothing, even with a pin that has no key" {
   var bench = Bench(), scanner = Scanner(settings)
   expect scanner.keys_on() == both
