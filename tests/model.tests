@@ -1,6 +1,7 @@
 // Compares the timed events with a slow model, which works each out from a key's whole history.
 // The model takes its presses, releases and blips from a second scanner that has the timed events
-// turned off, so this also shows that they change nothing else.
+// turned off, so this also shows that they change nothing else. It follows keys that are turned off
+// and on, too.
 
 import keyscan { Event, Expander, Pin, Repeat, Scanner, Settings }
 import sim
@@ -79,6 +80,7 @@ Bus is Expander {
 
 // One scan, with its times from the start of the run. `events` is none if it failed.
 data Scan {
+  switched: List<Pin>,  // The keys that were turned off or on just before it.
   began: Duration,
   bus: Bus,
   events: List<Event>?,
@@ -97,7 +99,30 @@ data Entry {
 }
 
 // `level` is the last that was read, unless an edge was counted or read without one since.
-data Model { pin: Pin, settings: Settings, entries: List<Entry> = [], level: Bool? = true }
+data Model {
+  pin: Pin,
+  settings: Settings,
+  entries: List<Entry> = [],
+  level: Bool? = true,
+  is_on: Bool = true,
+  is_owed: Bool = false,  // Its first scan once it's on counts an edge.
+  is_in_outage: Bool = false,
+}
+
+// Turns the key off or on. To its two times, being off is like a failed scan that leaves it
+// settled.
+fn Model.switch(edit self, at: Duration) {
+  @is_on = not @is_on
+  if @is_on {
+    if @is_in_outage { @is_owed = true }
+    return
+  }
+
+  is_pressed = @press() is not none
+  if is_pressed or @unsettled_from() < @entries.size { @is_owed = true }
+  @level = true
+  @entries.push(Entry { began: at, succeeded: false, is_pressed, is_settled: true, events: [] })
+}
 
 // The time between the neighboring successful scans from `first` to `last` that both `count`.
 fn Model.time(self, first: Int, last: Int, count: fn(Entry) -> Bool) -> Duration {
@@ -139,7 +164,7 @@ fn Model.is_chattering(self) -> Bool { @latest(:chattering(@pin), @unsettled_fro
 // stuck report is first.
 fn Model.coming(self) -> List<(Event, Duration)> {
   press = @press() else return []
-  if @is_stuck() or @unsettled_from() < @entries.size { return [] }
+  if @is_stuck() or @is_owed or @unsettled_from() < @entries.size { return [] }
   var coming = List<(Event, Duration)>()
   held = @held_since(press)
   if @settings.stuck_time is some(time) { coming.push((:stuck(@pin), time - held)) }
@@ -163,16 +188,29 @@ fn Model.coming(self) -> List<(Event, Duration)> {
 // Records a scan that had the timed events turned off, and returns the one that it should add.
 fn Model.add(edit self, scan: Scan) -> Event? {
   Scan { began, bus, events: plain, .. } = scan
+  for pin in scan.switched {
+    if pin == @pin { @switch(began) }
+  }
+
+  @is_in_outage = plain is none and (@is_in_outage or bus.fault?.is_cancel == false)
+  events = (plain else []).filter(event => event.pin() == @pin)
+  if not @is_on {
+    expect events == []
+    return none
+  }
+
+  was_owed = replace(edit @is_owed, false)
   has_edge = bus.transfers.has(:capture) and (bus.edges >> @pin) % 2 == 1
   level = (bus.levels >> @pin) % 2 == 1
   has_moved = plain is not none and (has_edge or @level == not level)
-  is_counted = plain is none
-    and bus.fault is some(fault)
-    and (has_edge or not fault.is_cancel or fault.transfer is :capture)
+  is_counted = was_owed
+    or (plain is none
+      and bus.fault is some(fault)
+      and (has_edge or not fault.is_cancel or fault.transfer is :capture))
 
   if plain is not none { @level = level } else if is_counted { @level = none }
-  events = (plain else []).filter(event => event.pin() == @pin)
   was_settled = @entries.last()?.is_settled else true
+  expect events == [] or not (was_settled or has_moved or is_counted)
   @entries.push(Entry {
     began,
     succeeded: plain is not none,
@@ -205,7 +243,11 @@ type Few = Int where 1 <= it <= 6
 // The keys move, and then there are some scans, of which the first may have a fault.
 data Step { moves: [Move; 2], fault: Fault?, scans: Few, pause: Ticks, is_slow: Bool }
 
-fn play(settings: Settings, pins: [Pin], steps: [Step]) -> List<Scan> {
+// One of the two keys is turned off or on just before a scan. A count past the last wraps around.
+data Switch { scan: u8, is_second: Bool }
+
+fn play(settings: Settings, pins: [Pin], steps: [Step], switches: [Switch] = []) -> List<Scan> {
+  scan_count = steps.sum(step => step.scans)
   start = Clock.monotonic()
   var scanner = Scanner(settings), scans = List<Scan>(), levels: u16 = 0xffff
   for step in steps {
@@ -217,6 +259,10 @@ fn play(settings: Settings, pins: [Pin], steps: [Step]) -> List<Scan> {
 
     for _ in 0..step.scans {
       _ = tasks.sleep((step.pause - 1) * 5ms)
+      switched = switches
+        .filter(each => each.scan % scan_count == scans.size)
+        .map(each => pins[if each.is_second { 1 } else { 0 }])
+      for pin in switched { scanner.set_keys_on(scanner.keys_on() ^ u16(1 << pin)) }
       began = Clock.monotonic() - start
       var bus = Bus {
         edges: replace(edit edges, 0),
@@ -230,6 +276,7 @@ fn play(settings: Settings, pins: [Pin], steps: [Step]) -> List<Scan> {
       }
 
       scans.push(Scan {
+        switched,
         began,
         bus,
         events,
@@ -243,14 +290,11 @@ fn play(settings: Settings, pins: [Pin], steps: [Step]) -> List<Scan> {
   scans
 }
 
-test "the timed events agree with a model, and change no other event or transfer" (
-  setup: Setup,
-  steps: List<Step>,
-) {
+fn expect_model(setup: Setup, steps: [Step], switches: [Switch] = []) {
   sim.set_max_delay(0ms)
-  scans = play(setup.settings(), setup.pins(), steps)
+  scans = play(setup.settings(), setup.pins(), steps, switches)
   var models = setup.pins().map(pin => Model { pin, settings: setup.settings() })
-  for at, plain in play(setup.plain_settings(), setup.pins(), steps) {
+  for at, plain in play(setup.plain_settings(), setup.pins(), steps, switches) {
     var timed = List<Event>(), next_due = plain.next_due
     for edit model in models {
       if model.add(plain) is some(event) { timed.push(event) }
@@ -266,4 +310,44 @@ test "the timed events agree with a model, and change no other event or transfer
       chattering: models.filter(model => model.is_chattering()).map(model => model.pin),
     }
   }
+}
+
+test "the timed events agree with a model, and change no other event or transfer" (
+  setup: Setup,
+  steps: List<Step>,
+) {
+  expect_model(setup, steps)
+}
+
+test "they still agree while keys are turned off and on" (
+  setup: Setup,
+  steps: List<Step>,
+  switches: List<Switch>,
+) {
+  expect_model(setup, steps, switches)
+}
+
+// Each scan's events for one key, or none if it failed.
+fn events_of(pin: Pin, scans: [Scan]) -> List<List<Event>?> {
+  scans.map(scan => scan.events.map(events => events.filter(event => event.pin() == pin)))
+}
+
+test "turning one key off and on changes none of another's events" (
+  setup: Setup,
+  steps: List<Step>,
+  switched_scans: List<u8>,
+) {
+  sim.set_max_delay(0ms)
+
+  // Only one run has the mask's extra writes, so they can't take time or fail if both are to match.
+  even = steps.map(step => Step {
+    ..step,
+    is_slow: false,
+    fault: if step.fault?.transfer == :mask { none } else { step.fault },
+  })
+
+  switches = switched_scans.map(scan => Switch { scan, is_second: true })
+  pins = setup.pins()
+  expect events_of(pins[0], play(setup.settings(), pins, even, switches))
+    == events_of(pins[0], play(setup.settings(), pins, even))
 }
