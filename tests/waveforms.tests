@@ -92,11 +92,47 @@ Bus is Expander {
   }
 }
 
+// A time for which a key was off.
+data Break { pin: Pin, from: MonotonicTime, until: MonotonicTime = MonotonicTime.distant_future() }
+
 data Run {
   settings: Settings,
   stretches: List<Stretch>,
   reports: List<Report>,
   failures: List<MonotonicTime> = [],
+  polls: List<MonotonicTime> = [],  // When each poll that succeeded began.
+  breaks: List<Break> = [],
+  switches: Deque<Pin?> = Deque(),  // The key to turn off or on before each of the next polls.
+}
+
+fn Run.is_off(self, pin: Pin) -> Bool {
+  @breaks.any(each => each.pin == pin and each.until == MonotonicTime.distant_future())
+}
+
+fn Run.switch(edit self, edit scanner: Scanner, pin: Pin) {
+  now = Clock.monotonic()
+  if @is_off(pin) {
+    last = @breaks.find_last_where(each => each.pin == pin) else panic("it's off")
+    @breaks[last].until = now
+  } else {
+    @breaks.push(Break { pin, from: now })
+  }
+
+  scanner.set_keys_on(scanner.keys_on() ^ u16(1 << pin))
+}
+
+// The key was on at `time`, and stayed on until a poll that began later had succeeded.
+fn Run.was_watched(self, pin: Pin, time: MonotonicTime) -> Bool {
+  @breaks.all(
+    each => each.pin != pin or each.until < time or @polls.any(poll => time < poll < each.from)
+  )
+}
+
+// The key was on for the whole debounce time before `captured`.
+fn Run.was_on_before(self, pin: Pin, captured: MonotonicTime) -> Bool {
+  @breaks.all(
+    each => each.pin != pin or each.until <= captured - @settings.debounce or each.from >= captured
+  )
 }
 
 fn script_pins(edit fake: FakeExpander, script: Script) -> List<Stretch> {
@@ -124,29 +160,34 @@ fn script_pins(edit fake: FakeExpander, script: Script) -> List<Stretch> {
 
 // Polls once, and checks that if it succeeds, each pin that kept still is reported as it is.
 fn Run.poll(edit self, edit scanner: Scanner, edit bus: Bus) {
+  if @switches.pop_front() is some(next) and next is some(pin) { @switch(edit scanner, pin) }
   start = Clock.monotonic()
   with Expander = edit bus {
     scanner.poll(event => {
+      expect not @is_off(event.pin())
       @reports.push(Report { event, at: Clock.monotonic(), captured: Expander.captured })
     }) catch _ {
       return
     }
   }
 
+  @polls.push(start)
   for stretch in @stretches {
-    if stretch.from <= start and Clock.monotonic() < stretch.until {
+    if stretch.from <= start and Clock.monotonic() < stretch.until and not @is_off(stretch.pin) {
       expect scanner.is_pressed(stretch.pin) == stretch.is_low
     }
   }
 }
 
-// Polls until the script and the faults are over and every key has had time to settle.
+// Polls until the script and the faults are over and every key has had time to settle. Any key
+// that `switches` leaves off is turned back on for the last poll.
 fn play(
   script: Script,
   faults: [Fault],
   stalls: [Millis] = [],
   has_interrupts: Bool = true,
   timed: Settings = Settings {},
+  switches: [Wire?] = [],
 ) -> Run {
   sim.set_max_delay(0ms)
   settings = Settings {
@@ -161,6 +202,10 @@ fn play(
   if not has_interrupts { fake.miss_interrupts(1_000_000) }
   stretches = script_pins(edit fake, script)
   var run = Run { settings, stretches, reports: [] }
+  for next in switches {
+    run.switches.push_back(next.map(wire => script.pin_of(wire)))
+  }
+
   var bus = Bus { fake, stalls: Deque() }
   for millis in stalls { bus.stalls.push_back(millis) }
   end = Clock.monotonic() + script.toggles.sum(toggle => toggle.wait) * 1ms
@@ -178,8 +223,14 @@ fn play(
 
   bus.fake.fail_transfers(0)
   bus.fake.lose_captures(0)
-  while Clock.monotonic() <= max(end, bus.dark_until) or bus.outage is not none {
+  while Clock.monotonic() <= max(end, bus.dark_until)
+      or bus.outage is not none
+      or not run.switches.is_empty() {
     run.poll(edit scanner, edit bus)
+  }
+
+  for wire in 0..3 {
+    if run.is_off(script.pin_of(wire)) { run.switch(edit scanner, script.pin_of(wire)) }
   }
 
   run.poll(edit scanner, edit bus)
@@ -191,14 +242,20 @@ fn Run.expect_rules(self) {
   // No edge is lost.
   for stretch in @stretches {
     if stretch.from == MonotonicTime.distant_past() { continue }
+    if not @was_watched(stretch.pin, stretch.from) { continue }
     expect @reports.any(report => report.event.pin() == stretch.pin and report.at >= stretch.from)
   }
 
-  // After a transfer has failed, every key gets an event, but none within the debounce time.
+  // After a transfer has failed, every key that's on gets an event, but none within the debounce
+  // time.
   for failed in @failures {
     later = @reports.filter(report => report.at > failed)
     expect later.all(report => report.captured - failed >= @settings.debounce)
     for stretch in @stretches[..3] {
+      if @breaks.any(each => each.pin == stretch.pin and each.from <= failed <= each.until) {
+        continue
+      }
+
       expect @reports.any(report => report.event.pin() == stretch.pin and report.at >= failed)
     }
   }
@@ -213,7 +270,9 @@ fn Run.expect_rules(self) {
       else => panic("{event} is turned off")
     }
 
-    // When the capture was read, the pin had held the reported level for the debounce time.
+    // When the capture was read, the key had been on and its pin had held the reported level for
+    // the debounce time. So a tap while it was off is never a press.
+    expect @was_on_before(pin, captured)
     expect @stretches.any(
       stretch => stretch.pin == pin
         and stretch.is_low == is_pressed[pin]
@@ -233,6 +292,15 @@ test "the rules hold however uneven the transfers are" (
   stalls: List<Millis>,
 ) {
   play(script, faults, stalls).expect_rules()
+}
+
+test "the rules hold however keys are turned off and on" (
+  script: Script,
+  faults: List<Fault>,
+  stalls: List<Millis>,
+  switches: List<Wire?>,
+) {
+  play(script, faults, stalls, switches: switches).expect_rules()
 }
 
 test "a level that holds long enough is reported in time" (script: Script, has_interrupts: Bool) {
@@ -288,6 +356,7 @@ fn Run.expect_held(self, index: Int, time: Duration) {
   expect captured - closed >= @settings.debounce + time
 
   stretch = @stretch_at(pin, captured)
+  expect @was_on_before(pin, captured)
   expect stretch.is_low and captured - stretch.from >= @settings.debounce
   expect @failures.all(failed => failed >= captured or captured - failed >= @settings.debounce)
 }
@@ -297,13 +366,8 @@ fn Run.stretch_at(self, pin: Pin, time: MonotonicTime) -> Stretch {
     else panic("a pin always has a level")
 }
 
-test "a timed event is true of the pin, and the other rules still hold" (
-  script: Script,
-  faults: List<Fault>,
-  stalls: List<Millis>,
-  times: Times,
-) {
-  var run = play(script, faults, stalls, timed: times.settings())
+fn Run.expect_timed_rules(take self, times: Times) {
+  var run = self
   for index, report in run.reports {
     match report.event {
       :long_press(_) => run.expect_held(index, (times.long_press + 1) * 1ms)
@@ -321,4 +385,22 @@ test "a timed event is true of the pin, and the other rules still hold" (
 
   run.reports.retain(report => report.event is :pressed(_) | :released(_) | :blip(_))
   run.expect_rules()
+}
+
+test "a timed event is true of the pin, and the other rules still hold" (
+  script: Script,
+  faults: List<Fault>,
+  stalls: List<Millis>,
+  times: Times,
+) {
+  play(script, faults, stalls, timed: times.settings()).expect_timed_rules(times)
+}
+
+test "a timed event is still true of the pin when keys are turned off and on" (
+  script: Script,
+  faults: List<Fault>,
+  times: Times,
+  switches: List<Wire?>,
+) {
+  play(script, faults, timed: times.settings(), switches: switches).expect_timed_rules(times)
 }
