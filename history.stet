@@ -6,6 +6,9 @@ import ./keypad { Keypad, Pin, Reading }
 
 pub spec fn is_set(bits: u16, pin: Pin) -> Bool { ((bits >> pin) & 1) == 1 }
 
+// A key's own history is the readings from `first` on, which are those since it was last turned on.
+pub spec data Watch { first: Int }
+
 spec fn saw_level(reading: Reading, pin: Pin, is_low: Bool) -> Bool {
   reading.levels is some(levels) and is_set(levels, pin) != is_low
 }
@@ -19,10 +22,16 @@ pub spec fn kept_level(readings: [Reading], pin: Pin, is_low: Bool, first: Int) 
     }
 }
 
-// The pin kept this level for at least `time`, from the end of one reading to the start of the
-// last.
-pub spec fn held_level(readings: [Reading], pin: Pin, is_low: Bool, time: Duration) -> Bool {
-  any first in 0..readings.size - 1 {
+// The pin kept this level for at least `time`, from the end of one reading in the watch to the
+// start of the last.
+pub spec fn held_level(
+  readings: [Reading],
+  watch: Watch,
+  pin: Pin,
+  is_low: Bool,
+  time: Duration,
+) -> Bool {
+  any first in watch.first..readings.size - 1 {
     kept_level(readings, pin, is_low, first)
       and readings[readings.size - 1].started - readings[first].ended >= time
   }
@@ -49,9 +58,9 @@ pub spec fn is_in_order(readings: [Reading]) -> Bool {
 }
 
 // A key that's pending at a level has been seen to keep it since the time that it gives.
-spec fn is_justified(key: Key, pin: Pin, readings: [Reading]) -> Bool {
+spec fn is_justified(key: Key, pin: Pin, readings: [Reading], watch: Watch) -> Bool {
   if key.pending is some(pending) and pending.is_low is some(is_low) {
-    any first in 0..readings.size {
+    any first in watch.first..readings.size {
       kept_level(readings, pin, is_low, first) and pending.since == readings[first].ended
     }
   } else {
@@ -61,8 +70,8 @@ spec fn is_justified(key: Key, pin: Pin, readings: [Reading]) -> Bool {
 
 // If a pin has kept a level since some reading, its key has either settled at that level or been
 // pending at it since then, or longer.
-spec fn is_current(key: Key, pin: Pin, readings: [Reading]) -> Bool {
-  every first in 0..readings.size {
+spec fn is_current(key: Key, pin: Pin, readings: [Reading], watch: Watch) -> Bool {
+  every first in watch.first..readings.size {
     every is_low: Bool {
       if kept_level(readings, pin, is_low, first) {
         match key.pending {
@@ -75,39 +84,82 @@ spec fn is_current(key: Key, pin: Pin, readings: [Reading]) -> Bool {
   }
 }
 
-// The readings account for the key's state. A pin with no key stays as it began.
-pub spec fn explains(readings: [Reading], wired: u16, pin: Pin, key: Key) -> Bool {
-  if is_set(wired, pin) {
-    is_justified(key, pin, readings) and is_current(key, pin, readings)
-  } else {
-    not key.is_pressed and key.pending is none
-  }
+// The readings account for the key's state. A key that's off is neither settling nor held.
+pub spec fn explains(readings: [Reading], watch: Watch, on: u16, pin: Pin, key: Key) -> Bool {
+  0 <= watch.first <= readings.size
+    and if is_set(on, pin) {
+      is_justified(key, pin, readings, watch)
+        and is_current(key, pin, readings, watch)
+        and (not key.is_deferred or watch.first == readings.size)
+    } else {
+      key.pending is none and (key.is_deferred or not key.is_pressed)
+    }
 }
 
 // After a new reading, the key is still accounted for, and has an event only if its pin held.
-spec fn steps_soundly(keypad: Keypad, pin: Pin, readings: [Reading], reading: Reading) -> Bool {
+spec fn steps_soundly(
+  keypad: Keypad,
+  pin: Pin,
+  readings: [Reading],
+  watch: Watch,
+  reading: Reading,
+) -> Bool {
   step = keypad.step(pin, reading)
-  explains(readings + [reading], keypad.wired, pin, step.key)
+  explains(readings + [reading], watch, keypad.on, pin, step.key)
     and (step.outcome is none
-      or held_level(readings + [reading], pin, step.key.is_pressed, keypad.debounce))
+      or held_level(readings + [reading], watch, pin, step.key.is_pressed, keypad.debounce))
 }
 
 // A new reading that has the levels settles the key, if its pin has held for long enough.
-spec fn steps_promptly(keypad: Keypad, pin: Pin, readings: [Reading], reading: Reading) -> Bool {
+spec fn steps_promptly(
+  keypad: Keypad,
+  pin: Pin,
+  readings: [Reading],
+  watch: Watch,
+  reading: Reading,
+) -> Bool {
   key = keypad.step(pin, reading).key
   every is_low: Bool {
-    if is_set(keypad.wired, pin)
+    if is_set(keypad.on, pin)
         and reading.levels is not none
         and is_in_order(readings + [reading])
-        and held_level(readings + [reading], pin, is_low, keypad.debounce) {
-      key.is_pressed == is_low and key.pending is none
+        and held_level(readings + [reading], watch, pin, is_low, keypad.debounce) {
+      key.is_pressed == is_low and not key.is_owed()
     }
   }
 }
 
-pub proof fn add_reading(keypad: Keypad, readings: [Reading], reading: Reading) {
-  require every pin: Pin { explains(readings, keypad.wired, pin, keypad.keys[pin]) }
+pub proof fn add_reading(keypad: Keypad, readings: [Reading], watches: [Watch], reading: Reading) {
+  require watches.size == 16
+  require every pin: Pin {
+    explains(readings, watches[pin], keypad.on, pin, keypad.keys[pin])
+  }
+
   claim every pin: Pin {
-    steps_soundly(keypad, pin, readings, reading) and steps_promptly(keypad, pin, readings, reading)
+    steps_soundly(keypad, pin, readings, watches[pin], reading)
+      and steps_promptly(keypad, pin, readings, watches[pin], reading)
+  }
+}
+
+// If a key that's on has kept a level since reading `first`, it has settled at that level unless it
+// has been pending since then or longer.
+pub proof fn is_in_line(keypad: Keypad, readings: [Reading], watches: [Watch], first: Int) {
+  require watches.size == 16
+  require every pin: Pin {
+    watches[pin].first <= first
+      and explains(readings, watches[pin], keypad.on, pin, keypad.keys[pin])
+  }
+
+  claim every pin: Pin {
+    every is_low: Bool {
+      if is_in_order(readings)
+          and is_set(keypad.on, pin)
+          and kept_level(readings, pin, is_low, first) {
+        match keypad.keys[pin].pending {
+          some(pending) => pending.since <= readings[first].ended
+          none => keypad.keys[pin].is_pressed == is_low and not keypad.keys[pin].is_deferred
+        }
+      }
+    }
   }
 }

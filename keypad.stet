@@ -65,14 +65,32 @@ pub fn Keypad.new(wired: u16, debounce: Duration) -> Keypad {
 // Turns on the keys of these pins, and suspends the others. An outage could hide a tap of a key
 // that's turned on during it, so that key is owed an event, like those that were on all along.
 pub fn Keypad.set_on(edit self, pins: u16, is_in_outage: Bool) {
+  claim @wired == old @wired and @on == (pins & @wired) and @debounce == old @debounce
+  claim every pin: Pin { @keys[pin] == (old self).switched(pin, @on, is_in_outage) }
+
   was_on = replace(edit @on, pins & @wired)
   for pin in 0..pin_count {
+    invariant every other: Pin {
+      @keys[other]
+        == if other < pin {
+          (old self).switched(other, @on, is_in_outage)
+        } else {
+          old @keys[other]
+        }
+    }
+
     if not has_pin(@on, pin) {
       @keys[pin] = @keys[pin].suspend()
     } else if is_in_outage and not has_pin(was_on, pin) {
       @keys[pin].is_deferred = true
     }
   }
+}
+
+spec fn Keypad.switched(self, pin: Pin, on: u16, is_in_outage: Bool) -> Key {
+  key = @keys[pin]
+  if not has_pin(on, pin) { return key.suspend() }
+  Key { ..key, is_deferred: key.is_deferred or (is_in_outage and not has_pin(@on, pin)) }
 }
 
 // What a reading does to one key. A pin with no key, or whose key is off, is ignored.
@@ -90,9 +108,9 @@ pub spec fn Keypad.gives(self, event: Event, reading: Reading) -> Bool {
   }
 }
 
-// If the key was pending, it still is, or it has an event.
+// If the key was owed an event, it still is, or it has one.
 pub spec fn keeps_pending(was: Key, now: Key, pin: Pin, events: [Event]) -> Bool {
-  was.pending is none or now.pending is not none or has_event(pin, events)
+  not was.is_owed() or now.is_owed() or has_event(pin, events)
 }
 
 pub spec fn has_event(pin: Pin, events: [Event]) -> Bool {

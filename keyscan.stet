@@ -7,7 +7,8 @@ pub module
 
 must not panic
 
-import ./history { held_level, is_in_order, is_set, kept_level }
+import ./debounce { Key }
+import ./history { Watch, held_level, is_in_order, is_set, kept_level }
 import ./keypad { Capture, Keypad, Reading }
 import ./timed_rules { KeyScan }
 import ./timers { Timers, Timing }
@@ -116,12 +117,23 @@ pub unique type Scanner {
   // Every reading so far. Only proofs see it, and a build keeps none of them.
   readings: ProofOnly<List<Reading>> = proof_only([]),
 
+  // For each pin, which of those came since its key was last turned on. It's only for proofs too.
+  watches: ProofOnly<List<Watch>> = proof_only(range_list(0, 16).map(_ => Watch { first: 0 })),
+
   // When to scan again if no interrupt comes first. `poll` sees to that for you.
   pub readonly next_scan: MonotonicTime = MonotonicTime.distant_past(),
 }
-  // Each key's state follows from the readings, and a pin with no key never leaves its first state.
+  // Each key's state follows from the readings since it was turned on.
+  claim @watches.size == 16 and every pin: Pin {
+    history.explains(@readings, @watches[pin], @keypad.on, pin, @keypad.keys[pin])
+  }
+
+  // A pin with no key is never on, and never leaves its first state.
   claim every pin: Pin {
-    history.explains(@readings, @keypad.wired, pin, @keypad.keys[pin])
+    is_set(@keypad.wired, pin)
+      or not (is_set(@keypad.on, pin)
+        or @keypad.keys[pin].is_pressed
+        or @keypad.keys[pin].is_owed())
   }
 
   // Only a pressed key can be stuck, and only an unsettled one can be chattering.
@@ -138,6 +150,11 @@ pub unique type Scanner {
       and @timers.timing == old @timers.timing
   }
 
+  // Nothing else turns a key off or on.
+  claim every method except [set_keys_on] {
+    @keypad.on == old @keypad.on and identical(@watches, old @watches)
+  }
+
 // Every key starts as released. The bus isn't touched until the first scan.
 pub fn Scanner.new(settings: Settings = Settings {}) -> Scanner {
   claim result.keypad.wired == settings.pins
@@ -149,7 +166,8 @@ pub fn Scanner.new(settings: Settings = Settings {}) -> Scanner {
     and result.timers.timing.stuck == settings.stuck_time
     and result.timers.timing.chatter == settings.chatter_time
 
-  claim result.readings.is_empty() and not result.is_set_up
+  claim result.keys_on() == settings.pins
+  claim result.readings.is_empty() and not result.is_set_up and not result.is_in_outage
   claim every pin: Pin { not result.is_pressed(pin) and not result.is_pending(pin) }
 
   Scanner {
@@ -183,7 +201,68 @@ pub fn Scanner.keys_on(self) -> u16 { @keypad.on }
 // unsettled when it was turned off, or the bus is failing. Then it's owed a press, a release or a
 // blip, and gets that once its pin has kept still for the debounce time.
 pub fn Scanner.set_keys_on(edit self, pins: u16) uses nothing {
+  claim @keys_on() == (pins & old @keypad.wired)
+
+  // Giving the keys that are already on changes nothing. Otherwise the next scan writes the mask,
+  // and is due at once unless it's a retry.
+  claim if @keys_on() == (old self).keys_on() {
+    identical(self, old self)
+  } else {
+    @mask_written is none
+      and @next_scan == if old @is_set_up { MonotonicTime.distant_past() } else { old @next_scan }
+  }
+
+  // No edge is lost, and no key is pressed or released without an event.
+  claim every pin: Pin {
+    @is_pressed(pin) == (old self).is_pressed(pin)
+      and @is_stuck(pin) == (old self).is_stuck(pin)
+      and (@is_pending(pin) or not (old self).is_pending(pin))
+  }
+
+  // A key that stays on is left alone, and so is all that its times are worked out from.
+  claim every pin: Pin {
+    if is_set(old @keypad.on, pin) and is_set(@keypad.on, pin) {
+      @keypad.keys[pin] == old @keypad.keys[pin]
+        and @timers.keys[pin] == old @timers.keys[pin]
+        and @watches[pin] == old @watches[pin]
+    }
+  }
+
+  claim @readings == old @readings
+    and @is_set_up == old @is_set_up
+    and @is_in_outage == old @is_in_outage
+    and @last_success == old @last_success
+    and @retry_delay == old @retry_delay
+
+  // A key that's off is owed an event just if it was already, or is pressed.
+  claim every pin: Pin {
+    if not is_set(@keypad.on, pin) {
+      @is_pending(pin) == ((old self).is_pending(pin) or @is_pressed(pin))
+        and not @is_chattering(pin)
+    }
+  }
+
+  // One that's turned on has no history, so nothing that its pin did before can press it. It's as
+  // good as new, unless it's owed an event from before or for an outage.
+  claim every pin: Pin {
+    if is_set(@keypad.on, pin) and not is_set(old @keypad.on, pin) {
+      @watches[pin].first == @readings.size
+        and if (old self).is_pending(pin) or @is_in_outage {
+          @is_pending(pin)
+        } else {
+          @keypad.keys[pin] == Key {} and @timers.keys[pin] == timers.Timer {}
+        }
+    }
+  }
+
   if (pins & @keypad.wired) == @keypad.on { return }
+  @watches = proof_only(
+    range_list(0, 16).map(pin => if is_set(@keypad.on, pin) {
+      @watches[pin]
+    } else {
+      Watch { first: @readings.size }
+    })
+  )
   @keypad.set_on(pins, @is_in_outage)
   @timers.set_on(@keypad.on)
   @mask_written = none
@@ -255,16 +334,19 @@ pub fn Scanner.poll(edit self, report: fn(Event)) fails ScanError uses Clock, Ex
     invariant not (has_bus_fault() or has_timeout() or has_cancel())
     invariant @readings.size > first and @readings[first].levels is not none
     invariant if is_clock_steady() { @readings[first].ended <= first_ended }
+    invariant every pin: Pin { @watches[pin].first <= first }
 
     report_all(@wait_and_scan(), report)
   }
+
+  proof history.is_in_line(@keypad, @readings, @watches, first)
 }
 
 // Each edge that was pending at the start, or has been read since, is pending or has been reported.
 // So is one that a failed transfer may have hidden.
 spec fn Scanner.has_kept_edges(self, start: Keypad) -> Bool {
   every pin: Pin {
-    if start.keys[pin].pending is not none or (is_set(start.on, pin) and may_have_moved(pin)) {
+    if start.keys[pin].is_owed() or (is_set(start.on, pin) and may_have_moved(pin)) {
       @is_pending(pin) or keypad.has_event(pin, reported(report_one.calls))
     }
   }
@@ -347,15 +429,15 @@ fn Scanner.wait_and_scan(edit self) -> List<Event> {
 // events that are due. It's for a program with an event loop of its own, which has to call it on
 // each interrupt and at `next_scan`.
 pub fn Scanner.scan(edit self) -> List<Event> fails ScanError uses Clock, Expander {
-  // Every edge that's read is then pending for its key, even if the scan fails.
+  // Every edge that's read for a key that's on is then pending, even if the scan fails.
   claim every Expander.read_capture() returned answer {
     every pin: Pin {
       if is_set(old @keypad.on, pin) and may_have_edge(answer, pin) { @is_pending(pin) }
     }
   }
 
-  // Any transfer that fails may hide an outage. Every key is then owed a press, a release or a
-  // blip, and none is given until the bus has worked for the debounce time.
+  // Any transfer that fails may hide an outage. Every key that's on is then owed a press, a
+  // release or a blip, and none is given until the bus has worked for the debounce time.
   claim if has_failed_transfer() {
     @adds_blind_reading_to(old @readings)
       and every pin: Pin { not is_set(@keypad.on, pin) or @is_pending(pin) }
@@ -363,6 +445,19 @@ pub fn Scanner.scan(edit self) -> List<Event> fails ScanError uses Clock, Expand
 
   claim if succeeds {
     result.all(event => event.is_timed()) or history.could_see_for(@readings, @keypad.debounce)
+  }
+
+  // The outage that a failed transfer may mean lasts until a scan succeeds.
+  claim @is_in_outage == (fails and (old @is_in_outage or has_failed_transfer())) except [Expander]
+
+  // A key that's off gives no event, and nothing that's read or fails changes it.
+  claim if succeeds {
+    every event in result { is_set(@keypad.on, event.pin()) }
+  }
+
+  claim every pin: Pin {
+    is_set(@keypad.on, pin)
+      or (@keypad.keys[pin] == old @keypad.keys[pin] and @timers.keys[pin] == old @timers.keys[pin])
   }
 
   // What was pending stays so, unless this scan reports it.
@@ -404,11 +499,18 @@ pub fn Scanner.scan(edit self) -> List<Event> fails ScanError uses Clock, Expand
     or (fails and (has_failed_transfer() or @readings == old @readings)) except [Expander]
   claim if succeeds { @adds_reading_to(old @readings) } except [Expander]
 
-  // A key settles only once its pin has kept the reported level for the debounce time.
+  // A key settles only once its pin has kept the reported level for the debounce time, since the
+  // key was last turned on.
   claim if succeeds {
     every event in result {
       event.is_timed()
-        or held_level(@readings, event.pin(), @is_pressed(event.pin()), @keypad.debounce)
+        or held_level(
+          @readings,
+          @watches[event.pin()],
+          event.pin(),
+          @is_pressed(event.pin()),
+          @keypad.debounce,
+        )
     }
   }
 
@@ -416,7 +518,8 @@ pub fn Scanner.scan(edit self) -> List<Event> fails ScanError uses Clock, Expand
   claim if succeeds and is_in_order(@readings) {
     every pin: Pin {
       every is_low: Bool {
-        if is_set(@keypad.on, pin) and held_level(@readings, pin, is_low, @keypad.debounce) {
+        if is_set(@keypad.on, pin)
+            and held_level(@readings, @watches[pin], pin, is_low, @keypad.debounce) {
           @is_settled(pin, is_low)
         }
       }
@@ -510,6 +613,8 @@ pub fn Scanner.scan(edit self) -> List<Event> fails ScanError uses Clock, Expand
     every pin: Pin {
       if @keypad.keys[pin].pending is some(pending) {
         @next_scan <= pending.since + old @keypad.debounce
+      } else {
+        not (is_set(@keypad.on, pin) and @is_pending(pin))
       }
     }
   }
@@ -545,7 +650,7 @@ pub fn Scanner.scan(edit self) -> List<Event> fails ScanError uses Clock, Expand
   if needs_mask { @mask_written = began }
   (capture, error) = if needs_mask { set_up_and_read(@keypad.on) } else { read_registers() }
   prove error is none or capture.reading.levels is none
-  proof history.add_reading(@keypad, @readings, capture.reading)
+  proof history.add_reading(@keypad, @readings, @watches, capture.reading)
   @readings = proof_only(@readings + [capture.reading])
   keys_before = @keypad.keys
   reading = capture.reading
@@ -573,7 +678,13 @@ pub fn Scanner.scan(edit self) -> List<Event> fails ScanError uses Clock, Expand
 
   // A blind reading has an edge on every pin, so the level of any event was held since the last.
   prove events.is_empty()
-    or held_level(@readings, events[0].pin(), @is_pressed(events[0].pin()), @keypad.debounce)
+    or held_level(
+      @readings,
+      @watches[events[0].pin()],
+      events[0].pin(),
+      @is_pressed(events[0].pin()),
+      @keypad.debounce,
+    )
 
   events + timed
 }
@@ -599,7 +710,7 @@ spec fn has_read_low_and_still(pin: Pin) -> Bool {
     and any Expander.read_capture() returned :value(edges) { not is_set(edges, pin) }
 }
 
-spec fn Scanner.is_pending(self, pin: Pin) -> Bool { @keypad.keys[pin].pending is not none }
+spec fn Scanner.is_pending(self, pin: Pin) -> Bool { @keypad.keys[pin].is_owed() }
 
 spec fn Scanner.is_settled(self, pin: Pin, is_low: Bool) -> Bool {
   @is_pressed(pin) == is_low and not @is_pending(pin)

@@ -116,7 +116,22 @@ pub fn Timers.new(timing: Timing) -> Timers { Timers { timing, keys: [Timer {}; 
 
 // Ends the unsettled time of each key that's off. A press goes on, so its hold is kept.
 pub fn Timers.set_on(edit self, pins: u16) {
+  claim @timing == old @timing
+  claim every pin: Pin {
+    @keys[pin]
+      == if has_pin(pins, pin) { old @keys[pin] } else { Timer { hold: old @keys[pin].hold } }
+  }
+
   for pin in 0..pin_count {
+    invariant every other: Pin {
+      @keys[other]
+        == if other >= pin or has_pin(pins, other) {
+          old @keys[other]
+        } else {
+          Timer { hold: old @keys[other].hold }
+        }
+    }
+
     if not has_pin(pins, pin) { @keys[pin].unrest = Unrest {} }
   }
 }
