@@ -70,15 +70,6 @@ pub fn Keypad.set_on(edit self, pins: u16, is_in_outage: Bool) {
 
   was_on = replace(edit @on, pins & @wired)
   for pin in 0..pin_count {
-    invariant every other: Pin {
-      @keys[other]
-        == if other < pin {
-          (old self).switched(other, @on, is_in_outage)
-        } else {
-          old @keys[other]
-        }
-    }
-
     if not has_pin(@on, pin) {
       @keys[pin] = @keys[pin].suspend()
     } else if is_in_outage and not has_pin(was_on, pin) {

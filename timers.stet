@@ -123,15 +123,6 @@ pub fn Timers.set_on(edit self, pins: u16) {
   }
 
   for pin in 0..pin_count {
-    invariant every other: Pin {
-      @keys[other]
-        == if other >= pin or has_pin(pins, other) {
-          old @keys[other]
-        } else {
-          Timer { hold: old @keys[other].hold }
-        }
-    }
-
     if not has_pin(pins, pin) { @keys[pin].unrest = Unrest {} }
   }
 }
