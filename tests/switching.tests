@@ -195,3 +195,28 @@ test "a jammed key is still stuck after it's turned off and on, and doesn't repe
   expect bench.poll_until(edit scanner, 900) == [(331, :blip(3)), (824, :released(3))]
   expect not scanner.is_stuck(3)
 }
+
+test "any of sixteen keys can be turned off and on, and the others are still heard" {
+  var bench = Bench(), scanner = Scanner()
+  off = each(0..16)
+  all_pins: List<Pin> = List.filled_by(16, pin => Pin(pin))
+  for pin in all_pins { bench.hold(pin, 100, 400) }
+  scanner.set_keys_on(~u16(1 << off))
+  expect bench.poll_until(edit scanner, 200).map(((_, event)) => event)
+    == all_pins.filter(pin => pin != off).map(pin => Event.pressed(pin))
+
+  scanner.set_keys_on(0xffff)
+  expect bench.poll_until(edit scanner, 900).map(((_, event)) => event)
+    == [Event.pressed(off)] + all_pins.map(pin => Event.released(pin))
+}
+
+test "a key that's turned off and on before every poll doesn't hold up another" {
+  var bench = Bench(), scanner = Scanner(long_presses), events = List<Event>()
+  bench.hold(5, 100, 800)
+  while bench.now() < 1000 {
+    scanner.set_keys_on(scanner.keys_on() ^ key_3)
+    for (_, event) in bench.poll_until(edit scanner, bench.now() + 1) { events.push(event) }
+  }
+
+  expect events == [:pressed(5), :long_press(5), :released(5)]
+}
