@@ -3,8 +3,8 @@
 A Stet package that scans up to 16 keys behind a serial I/O expander, debounces them, and reports
 presses and releases. It listens for the expander's interrupt and also polls on a timer, so a missed
 interrupt only delays an edge, though a very short tap may then be a blip and not a press (see
-below). It can also report long presses, repeats, and stuck or chattering keys. It comes with a fake
-expander for testing your keypad logic.
+below). It can also report long presses, repeats, and stuck or chattering keys, and turn keys off and
+on while it runs. It comes with a fake expander for testing your keypad logic.
 
 ## Using it
 
@@ -53,7 +53,9 @@ the edges of all sixteen, so two scanners would hide each other's bounce.
 | `scan()` | Reads once and returns the events, for an event loop of your own. Call it on each interrupt and at `next_scan`. |
 | `is_pressed(pin)` | Gives a key's reported state. |
 | `is_stuck(pin)` | Is true from a key's stuck report until its release. |
-| `is_chattering(pin)` | Is true from a key's chattering report until it settles. |
+| `is_chattering(pin)` | Is true from a key's chattering report until it settles or is turned off. |
+| `set_keys_on(pins)` | Turns on the keys whose bits are set, and turns off the rest. |
+| `keys_on()` | Gives the bits of the keys that are on. |
 
 `poll` and `scan` fail with `:bus_failed`, `:timed_out` or `:canceled`, and can then be called again.
 
@@ -101,12 +103,63 @@ whatever the poll interval. No extra scan is made for chatter.
 can just one, if it comes between a scan's two reads, or while a bus that keeps failing has left the
 key unsettled for that long.
 
+## Turning keys off and on
+
+Call `set_keys_on` between polls or scans. It doesn't touch the bus, and can't fail. Every key starts
+on, and bits for pins with no key are dropped. Here is a lockout for the `Door` in demo/door.stet:
+
+```stet
+const digits: u16 = 0x2777  // The pins of the keys 0 to 9.
+
+// Returns once the right code is entered. Every third wrong one locks the digits for 30 seconds.
+fn wait_for_code(edit scanner: Scanner, edit door: Door) {
+  var is_open = false, wrong_codes = 0, locked_until = MonotonicTime.distant_past()
+  while not is_open {
+    // Giving the same keys again costs nothing, so this can come before every poll.
+    scanner.set_keys_on(if Clock.monotonic() < locked_until { ~digits } else { 0xffff })
+    scanner.poll(event => match door.handle(event) {
+      some(:opened) => is_open = true
+      some(:refused) => {
+        wrong_codes += 1
+        if wrong_codes % 3 == 0 { locked_until = Clock.monotonic() + 30s }
+      }
+      none => {}
+    }) catch :bus_failed {
+      _ = tasks.sleep(10ms)
+    }
+  }
+}
+```
+
+- **A key that's off** is like a pin with no key. It's left out of the interrupt mask, causes no scan
+  and gives no events, not even a blip for a failed transfer. Any edge that's read for it is dropped.
+  With every key off, the timer's scans go on.
+- **A key that's turned back on** starts as it did at the first scan. If it's held down, it's pressed
+  after the debounce time, and an edge that's still in the capture is reported like any other. A tap
+  that began and ended while it was off is at most a blip.
+- **After a change,** the next scan is due at once, unless the last one failed, when the retry keeps
+  its time. That scan writes the mask before it reads, and until then the old mask can still raise an
+  interrupt. Giving the keys that are already on changes nothing.
+- **The other keys** lose no edge, and none of their times restarts or pauses.
+
+So that no edge is lost and presses and releases still alternate, a key doesn't start afresh in three
+cases. Each gets its event once it's on, and its pin has kept still for the debounce time.
+
+| The key | What it gets |
+|-|-|
+| Was pressed when it was turned off | Its release, or a blip if it's down. Until then it stays pressed, and stuck if it was, and its held time is paused. |
+| Was unsettled when it was turned off | A press, a release or a blip. Its unsettled time starts from zero. |
+| Is turned on after a failed transfer, before any scan has succeeded | A press, a release or a blip, as the other keys do. |
+
+**No release comes while a key is off.** So if a press starts something, such as a motor, stop it
+yourself when you turn that key off.
+
 ## Bus faults and loss of power
 
 - A failed or malformed transfer may mean that the expander lost power, so it counts as an edge on
-  every key. Each key's debounce time starts again once the bus answers, and a key that hasn't
-  changed gets a blip. Keys that were waiting to be reported then come in the order of their pins.
-  A cancel or a deadline does the same only if it cuts short the read of the capture.
+  every key that's on. Each one's debounce time starts again once the bus answers, and a key that
+  hasn't changed gets a blip. Keys that were waiting to be reported then come in the order of their
+  pins. A cancel or a deadline does the same only if it cuts short the read of the capture.
 - After a scan that fails, for any reason, the next is due 5 ms after it began, or at an interrupt
   if that's sooner. Each further failure in a row doubles that time, up to the poll interval.
   `next_scan` gives it too.
@@ -163,19 +216,26 @@ keyscan.fakes describes each, and demo/door.tests uses them on a door's logic.
 These are proved of the `Scanner` that you call, for all sixteen pins, any settings and any answers
 from the expander.
 
-- **No edge is lost.** Every edge that a scan reads on a key's pin is then pending for that key, even
-  if the scan fails, and stays pending until a scan returns its press, release or blip. If any
-  transfer fails, or the capture's read is cut short, that counts as an edge on every key. `poll`
-  passes on every event of its scans, once and in order, even if it then fails.
+- **No edge is lost.** Every edge that a scan reads for a key that's on is then pending for that key,
+  even if the scan fails or the key is turned off, and stays pending until a scan returns its press,
+  release or blip. If any transfer fails, or the capture's read is cut short, that counts as an edge
+  on every key that's on. `poll` passes on every event of its scans, once and in order, even if it
+  then fails.
 - **Presses and releases alternate.** Keys start as released, and a scan returns a press or a release
-  exactly when the key's state changes.
+  exactly when the key's state changes. Turning keys off or on changes no key's state.
 - **A press needs the debounce time that you set.** A key is pressed only if an earlier scan saw its
   pin low, and no scan since saw it move, saw it high or had a transfer fail. The time counts from
   after that scan's reads to before this one's, however long each transfer takes. Releases and
   blips wait likewise.
-- **One poll brings the keys back in line.** When a poll succeeds, each key whose pin it saw keep
-  still is reported as its pin is, with or without an interrupt. So is a key whose pin a successful
-  `scan` has seen keep still for the debounce time. What the other pins do makes no difference.
+- **One poll brings the keys back in line.** When a poll succeeds, each key that's on and whose pin
+  it saw keep still is reported as its pin is, with or without an interrupt. So is one whose pin a
+  successful `scan` has seen keep still for the debounce time since it was turned on. What the other
+  pins do makes no difference.
+- **A key that's off gives no events,** and no scan changes its state. Only `set_keys_on` turns keys
+  off or on, and it changes nothing if it's given the keys that are on.
+- **What a pin did while its key was off never presses it.** The debounce time counts only from scans
+  made since the key was last turned on. It then starts as a new key, apart from the three cases above.
+- **Turning one key off or on leaves the others alone,** with their edges and their three times.
 - **A late scan doesn't swap keys.** Its presses, releases and blips are in the order in which their
   pins were seen to come to rest, and by pin where that's a tie. Its timed events follow, by pin.
 - **Timed events come exactly when they're due.** Each `scan` keeps the held and unsettled times as
@@ -193,8 +253,9 @@ from the expander.
   scan settles no key, and the next one writes the interrupt mask before it reads.
 - **One failure doesn't leave the keypad deaf.** If `scan` fails after one that succeeded, the next
   is due 5 ms after it began. It never makes a retry due sooner, unless the poll interval is shorter.
-- **The mask is kept fresh.** `scan` writes the keys' mask before it reads if it's the first, follows
-  a failure, or begins a second or more after the last that did. No other scan writes it.
+- **The mask is kept fresh.** `scan` writes the mask of the keys that are on before it reads if it's
+  the first, follows a failure or a change of those keys, or begins a second or more after the last
+  that did. No other scan writes it. A change makes a scan due at once, unless the last one failed.
 - The scanner's own code never panics.
 
 The compiler also refuses a copy of a `Scanner`, and any scanner code that reads the capture and
@@ -224,6 +285,8 @@ uneven transfers. Nothing has run on real hardware.
 - That `poll` gives the timed events on time, and doesn't go on just because a key is held.
 - That the timed events change no other event, and bring a scan forward only for a long press, a
   repeat or a stuck report. With their settings off, nothing changes.
+- That a key that's off causes no scan, and that another key's events are the same whether or not
+  it's turned off and on.
 - How soon events come, and their order from one scan to the next.
 - The fake itself: its waveforms to the millisecond, its interrupts, its faults and its outages.
 
