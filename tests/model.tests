@@ -41,6 +41,12 @@ fn Setup.settings(self) -> Settings {
   settings
 }
 
+// The simulator moves its clock on after a few thousand sleeps of no length, which would put two
+// runs out of step.
+fn pass_time(time: Duration) {
+  if time > 0s { _ = tasks.sleep(time) }
+}
+
 type Transfer = mask | capture | levels
 data Fault { transfer: Transfer, is_cancel: Bool }
 
@@ -54,7 +60,7 @@ type Bus {
 }
 
 fn Bus.transfer(edit self, transfer: Transfer) -> Fault? {
-  _ = tasks.sleep(@transfer_time)
+  pass_time(@transfer_time)
   @transfers.push(transfer)
   if @fault?.transfer == transfer { @fault } else { none }
 }
@@ -258,7 +264,7 @@ fn play(settings: Settings, pins: [Pin], steps: [Step], switches: [Switch] = [])
     }
 
     for _ in 0..step.scans {
-      _ = tasks.sleep((step.pause - 1) * 5ms)
+      pass_time((step.pause - 1) * 5ms)
       switched = switches
         .filter(each => each.scan % scan_count == scans.size)
         .map(each => pins[if each.is_second { 1 } else { 0 }])
@@ -350,4 +356,19 @@ test "turning one key off and on changes none of another's events" (
   pins = setup.pins()
   expect events_of(pins[0], play(setup.settings(), pins, even, switches))
     == events_of(pins[0], play(setup.settings(), pins, even))
+}
+
+test "they agree over many scans that take no time" {
+  setup = Setup {
+    first_pin: 0,
+    debounce: 1,
+    long_press: none,
+    repeat: none,
+    stuck: none,
+    chatter: none,
+  }
+
+  step = Step { moves: [:still, :still], fault: none, scans: 6, pause: 1, is_slow: false }
+  switches = List.filled_by(8, at => Switch { scan: u8(at + 1), is_second: false })
+  expect_model(setup, List.filled(136, step), switches)
 }
