@@ -686,6 +686,12 @@ pub fn Scanner.scan(edit self) -> List<Event> fails ScanError uses Clock, Expand
       @keypad.debounce,
     )
 
+  // Only the first list has releases, and only the second has stuck reports.
+  prove every pin: Pin {
+    (events + timed).has(:released(pin)) == (keys_before[pin].is_pressed and not @is_pressed(pin))
+      and (events + timed).has(:stuck(pin)) == timed.has(:stuck(pin))
+  }
+
   events + timed
 }
 
