@@ -216,11 +216,10 @@ keyscan.fakes describes each, and demo/door.tests uses them on a door's logic.
 These are proved of the `Scanner` that you call, for all sixteen pins, any settings and any answers
 from the expander.
 
-- **No edge is lost.** Every edge that a scan reads for a key that's on is then pending for that key,
-  even if the scan fails or the key is turned off, and stays pending until a scan returns its press,
-  release or blip. If any transfer fails, or the capture's read is cut short, that counts as an edge
-  on every key that's on. `poll` passes on every event of its scans, once and in order, even if it
-  then fails.
+- **No edge is lost.** When a scan reads an edge for a key that's on, the scanner keeps it until a
+  scan returns that key's press, release or blip, even if a scan fails or the key is turned off. If
+  any transfer fails, or the capture's read is cut short, that counts as an edge on every key that's
+  on. `poll` passes on every event of its scans, once and in order, even if it then fails.
 - **Presses and releases alternate.** Keys start as released, and a scan returns a press or a release
   exactly when the key's state changes. Turning keys off or on changes no key's state.
 - **A press needs the debounce time that you set.** A key is pressed only if an earlier scan saw its
@@ -228,31 +227,33 @@ from the expander.
   after that scan's reads to before this one's, however long each transfer takes. Releases and
   blips wait likewise.
 - **One poll brings the keys back in line.** When a poll succeeds, each key that's on and whose pin
-  it saw keep still is reported as its pin is, with or without an interrupt. So is one whose pin a
-  successful `scan` has seen keep still for the debounce time since it was turned on. What the other
+  it saw keep still is reported as its pin is, with or without an interrupt. A successful `scan` does
+  the same for a key that has been on, and seen to keep still, for the debounce time. What the other
   pins do makes no difference.
 - **A key that's off gives no events,** and no scan changes its state. Only `set_keys_on` turns keys
   off or on, and it changes nothing if it's given the keys that are on.
-- **What a pin did while its key was off never presses it.** The debounce time counts only from scans
-  made since the key was last turned on. It then starts as a new key, apart from the three cases above.
-- **Turning one key off or on leaves the others alone,** with their edges and their three times.
-- **A late scan doesn't swap keys.** Its presses, releases and blips are in the order in which their
-  pins were seen to come to rest, and by pin where that's a tie. Its timed events follow, by pin.
+- **A tap that begins and ends while its key is off is never a press.** A key that's turned back on
+  starts afresh, apart from the three cases above, and its debounce time always starts again. A
+  released key that went down while it was off is still pressed if it then stays down for that time.
+- **Turning one key off or on leaves the others alone.** They keep their edges, and their debounce,
+  held and unsettled times.
+- **A scan gives keys in the order in which they were seen to come to rest.** Keys that were first
+  seen at rest in the same scan come by pin, whichever really moved first. So a missed interrupt, a
+  late scan or a failed transfer can swap two keys. The scan's timed events come last, by pin.
 - **Timed events come exactly when they're due.** Each `scan` keeps the held and unsettled times as
-  described above, and returns a timed event just if the table calls for it. One whose setting is
-  off never comes. `is_stuck` and `is_chattering` last as long as they say.
+  described above, and returns a timed event exactly when their table calls for it. One whose setting
+  is off never comes. `is_stuck` and `is_chattering` are true for as long as the table of calls says.
 - **Nothing repeats once the finger has lifted, or on a dead bus.** A long press, a repeat or a stuck
   report comes only between a key's press and its release, from a scan that read its pin low and
   with no edge. A failed scan adds to neither time, and makes no key stuck or chattering.
-- **A missed interrupt can't put off a scan.** The next one is due within the poll interval, and after
-  a successful scan, as soon as any key could settle, or a settled key's long press, repeat or stuck
-  report is due. `poll` asks to wait no longer than that, and makes a scan that's due even if its
-  wait is broken.
+- **A missed interrupt can't put off a scan.** The next one is always due within the poll interval.
+  After a successful scan, it's also due as soon as any key could settle, or a settled key could get
+  a long press, a repeat or a stuck report. `poll` asks to wait no longer than that.
 - **Bus faults are reported.** `poll` and `scan` fail exactly when a transfer or a wait goes wrong,
-  with the error for that fault. A broken wait doesn't count if a scan was already due. A failed
-  scan settles no key, and the next one writes the interrupt mask before it reads.
-- **One failure doesn't leave the keypad deaf.** If `scan` fails after one that succeeded, the next
-  is due 5 ms after it began. It never makes a retry due sooner, unless the poll interval is shorter.
+  with the error for that fault. But if a scan was already due, `poll` ignores a malformed answer to
+  its wait, and scans. A failed scan settles no key.
+- **The first retry is due in 5 ms.** That counts from when the failed `scan` began, if the one before
+  it succeeded. No retry is due sooner. A poll interval under 5 ms takes the place of that time.
 - **The mask is kept fresh.** `scan` writes the mask of the keys that are on before it reads if it's
   the first, follows a failure or a change of those keys, or begins a second or more after the last
   that did. No other scan writes it. A change makes a scan due at once, unless the last one failed.
@@ -266,6 +267,9 @@ doesn't merge it into the keys.
 - They're about what the expander answered. That this is true of the real pins depends on the
   expander latching every change unless a transfer fails, on nothing else reading its capture, and
   on your provider keeping to the port's rules. An outage that no transfer met breaks the first.
+- They don't say that an edge that's kept is ever reported. That needs the debounce time to pass with
+  no failed transfer, and no read of the capture cut short. A deadline on every poll can prevent that
+  for as long as a key is held, even on a bus that works (see REVIEWS.md).
 - Bringing keys back in line assumes that the monotonic clock never goes back.
 - The proofs about `poll` are checked with the demo's handler and provider, and not with yours. They
   follow each event as far as the one-line helper that calls your handler.
@@ -287,6 +291,7 @@ uneven transfers. Nothing has run on real hardware.
   repeat or a stuck report. With their settings off, nothing changes.
 - That a key that's off causes no scan, and that another key's events are the same whether or not
   it's turned off and on.
+- That a pressed key keeps its held time when it's turned off and on.
 - How soon events come, and their order from one scan to the next.
 - The fake itself: its waveforms to the millisecond, its interrupts, its faults and its outages.
 
