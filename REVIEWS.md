@@ -74,3 +74,61 @@ take 1 ms, and the settings are the defaults unless they're given.
   times that can be set.
 - A key that's pushed while it's off and held until it's on, and sleeping until `next_scan` just
   after a change of keys.
+
+## 2027-01-07, of 5042283
+
+This second review looked where the first didn't, and found no new bug. The code hasn't changed, so
+the bug above is still open.
+
+### For the owner to decide
+
+README.md or NOTES.md allows each of these, but they could hurt a user. The worst is first. Times are
+in ms, transfers take 1 ms, and the settings are the defaults unless they're given.
+
+1. **A deadline can hide an outage, and give a false press or lose a tap.** Pins 3 and 5 have keys.
+   While the expander is dark, the provider's transfers hang for 25 ms and then return `:failed`, or
+   `:canceled` if they're cut short. The user's own loop gives each `scan` a deadline of 20 ms.
+   - Key 3 is low from 100 to 110 and from 395 to 410, key 5 goes low at 105, and the expander is dark
+     from 106.5 to 400. Key 3 is pressed at 408, though it was never low for 20 ms.
+   - Key 3 is low from 200 to 400, and the expander is dark from 121.5 to 600. There's no event at all.
+
+   Both outages begin between a scan's two reads, and then 11 and 17 scans in a row fail with
+   `:timed_out`. With a deadline of 100 ms, key 3 gets a blip in both. SPEC.md rules out such a press.
+   But the ticket on bus faults asked that a deadline count as an edge only where it did before, which
+   is in the capture's read. README.md gives this harm only for an outage that no transfer met.
+2. **A jammed key with a poor contact is never reported stuck or chattering.** The long-press time is
+   1 s, the stuck time 30 s and the chatter time 500 ms. Key 3 goes low at 100, and then opens for
+   0.5 ms every 25, 40 or 50 ms. In five minutes it gets its press and thousands of blips, and nothing
+   else, so an operator is never told. With a poll interval of 10 s, a glitch every 9 s is enough to
+   keep it from being stuck.
+3. **With a long poll interval, one glitch starts a long press again.** The poll interval is 10 s and
+   the long-press time 1 s. Key 3 is low from 100 to 2,000, except from 1,100 to 1,100.5. It gets no
+   long press, though with the default interval it gets one at 1,164. One failed read of the capture,
+   at 1,122, loses it too. This and item 2 follow from the definition of held time, which leaves out
+   all the time since the last scan. But README.md also says that a blip only pauses it, and that
+   these events come on time whatever the poll interval.
+4. **README.md's lockout can keep out someone who has the right code.** `#` stays on while the digits
+   are locked, so each try counts as a wrong code, and every third starts the 30 s again. After
+   `1#2#3#`, a visitor who types `2580#` every 10 s is still locked out 20 minutes later. One who
+   types it every 12 s is let in after 37 s.
+5. **A tap that ended while its key was on is dropped if the key is turned off before the next scan.**
+   Key 3 is low from 100 to 300, while the caller is busy from 62 to 462 and then turns it off. It
+   gets no event, even once it's back on. If it's left on, it gets a blip.
+
+### What else was tried, with nothing found
+
+- A separate project's `stet release` under `must only panic explicitly`, with a provider that wraps
+  another, and a handler that sleeps and polls a second expander. It made 20 million polls of sixteen
+  busy keys in 16 s, and its memory didn't grow.
+- 96,000 generated holds of known length, sixteen at a time, through `scan` in a user's own loop, with
+  bounce of under 1 ms, transfers of 0 to 3 ms and poll intervals of 7 ms to 10 s. Each was one press
+  and one release, and no long press or stuck report was early, missing or repeated.
+- 4,000 generated runs in which another task canceled polls at random, among failed transfers, lost
+  captures, missed interrupts and keys turned off and on. No press was false, no key that stayed on
+  moved without an event, and every key ended in line with its pin.
+- The project's own generated tests, for four minutes.
+- The fake with no taps, with holds, gaps and bounces of no length, with the longest times, and with
+  the simulator's default delays.
+- The demo with empty, odd and repeated codes.
+- Scripting the fake from a helper or a closure, polling it from another task, and using the scanner
+  inside its own handler. The compiler refuses each.
