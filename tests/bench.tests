@@ -3,11 +3,13 @@
 
 import keyscan { Event, Expander, FakeExpander, Pin, Scanner }
 import sim
+import tasks
 
 // The fake, with a record of what the scanner does to it.
 pub type Bench {
   pub fake: FakeExpander,
   start: MonotonicTime,
+  pub hang_time: Duration = 0s,  // How long a transfer that's going to fail hangs first.
   pub failing_captures: List<Int> = [],  // A read that begins at one of these times doesn't arrive.
   pub scans: List<Int> = [],             // When each scan began.
   pub mask_writes: List<Int> = [],       // When each write of the mask began.
@@ -31,20 +33,26 @@ pub fn Bench.go_dark(edit self, from: Duration, until: Duration) {
   @fake.lose_power(from, until - from)
 }
 
+// Returns false if the task was canceled or reached its deadline first.
+fn Bench.hang(self) -> Bool { @hang_time == 0s or tasks.sleep(@hang_time) is :woke }
+
 pub Bench is Expander {
   fn read_levels(edit self) -> Expander.read_levels {
-    with Expander = edit @fake { Expander.read_levels() }
+    answer = with Expander = edit @fake { Expander.read_levels() }
+    if answer is :failed and not @hang() { :canceled } else { answer }
   }
 
   fn read_capture(edit self) -> Expander.read_capture {
     if @failing_captures.has(@now()) { @fake.fail_transfers() }
-    with Expander = edit @fake { Expander.read_capture() }
+    answer = with Expander = edit @fake { Expander.read_capture() }
+    if answer is :failed and not @hang() { :canceled } else { answer }
   }
 
   fn write_interrupt_mask(edit self, pins: u16) -> Expander.write_interrupt_mask {
     @mask_writes.push(@now())
     @masks.push(pins)
-    with Expander = edit @fake { Expander.write_interrupt_mask(pins) }
+    answer = with Expander = edit @fake { Expander.write_interrupt_mask(pins) }
+    if answer is :failed and not @hang() { :canceled } else { answer }
   }
 
   // In a poll, a scan follows each wait.
