@@ -436,19 +436,19 @@ pub fn Scanner.scan(edit self) -> List<Event> fails ScanError uses Clock, Expand
     }
   }
 
-  // Any transfer that fails may hide an outage. Every key that's on is then owed a press, a
+  // However a scan fails, it may have met an outage. Every key that's on is then owed a press, a
   // release or a blip, and none is given until the bus has worked for the debounce time.
-  claim if has_failed_transfer() {
+  claim if fails {
     @adds_blind_reading_to(old @readings)
       and every pin: Pin { not is_set(@keypad.on, pin) or @is_pending(pin) }
-  } except [Expander]
+  }
 
   claim if succeeds {
     result.all(event => event.is_timed()) or history.could_see_for(@readings, @keypad.debounce)
   }
 
-  // The outage that a failed transfer may mean lasts until a scan succeeds.
-  claim @is_in_outage == (fails and (old @is_in_outage or has_failed_transfer())) except [Expander]
+  // The outage that a failed scan may mean lasts until a scan succeeds.
+  claim @is_in_outage == fails
 
   // A key that's off gives no event, and nothing that's read or fails changes it.
   claim if succeeds {
@@ -495,8 +495,7 @@ pub fn Scanner.scan(edit self) -> List<Event> fails ScanError uses Clock, Expand
     @readings == old @readings + [registers.0.reading]
   }
 
-  claim read_registers called
-    or (fails and (has_failed_transfer() or @readings == old @readings)) except [Expander]
+  claim read_registers called or fails
   claim if succeeds { @adds_reading_to(old @readings) } except [Expander]
 
   // A key settles only once its pin has kept the reported level for the debounce time, since the
@@ -740,8 +739,8 @@ spec fn may_have_edge(answer: Expander.read_capture, pin: Pin) -> Bool {
   if answer is :value(edges) { is_set(edges, pin) } else { true }
 }
 
-// The reading has the expander's answers. A capture that went wrong or any transfer that failed
-// counts as an edge on every pin, and levels that went wrong are unknown.
+// The reading has the expander's answers. Any transfer that went wrong counts as an edge on every
+// pin, and levels that went wrong are unknown.
 spec fn is_as_answered(reading: Reading) -> Bool {
   Expander.read_capture called
     and (every Expander.read_capture() returned answer {
@@ -754,14 +753,18 @@ spec fn is_as_answered(reading: Reading) -> Bool {
     }
 }
 
+// Some transfer ended without its answer, whatever the reason.
 spec fn has_failed_transfer() -> Bool {
-  Expander.read_capture returned :failed | :malformed
-    or Expander.read_levels returned :failed | :malformed
-    or Expander.write_interrupt_mask returned :failed | :malformed
+  (any Expander.read_capture() returned answer { answer is not :value(_) })
+    or (any Expander.read_levels() returned answer { answer is not :value(_) })
+    or any Expander.write_interrupt_mask(_) returned answer { answer is not :done }
 }
 
 spec fn has_bus_fault() -> Bool {
-  has_failed_transfer() or any Expander.wait_for_interrupt(limit) returned :malformed { limit > 0s }
+  Expander.read_capture returned :failed | :malformed
+    or Expander.read_levels returned :failed | :malformed
+    or Expander.write_interrupt_mask returned :failed | :malformed
+    or any Expander.wait_for_interrupt(limit) returned :malformed { limit > 0s }
 }
 
 spec fn has_timeout() -> Bool {

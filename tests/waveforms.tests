@@ -9,7 +9,15 @@ import tasks
 type Wire = Int where 0 <= it < 3
 type Millis = Int where 0 <= it <= 70
 type Few = Int where 0 <= it <= 3
-type Fault = miss_interrupts(Few) | fail_transfers(Few) | lose_captures(Few) | lose_power(Outage)
+
+type Fault =
+  | miss_interrupts(Few)
+  | fail_transfers(Few)
+  | lose_captures(Few)
+  | lose_power(Outage)
+  | cut_short(Outage)  // The transfers that meet this outage hang until the poll's deadline.
+  | deadline(Millis)
+  | cancel(Millis)
 
 // It begins after `transfers` more have been made, and lasts `length` past the one that meets it.
 data Outage { transfers: Few, length: Millis }
@@ -40,7 +48,15 @@ type Bus {
   captured: MonotonicTime = MonotonicTime.distant_past(),
   outage: Outage? = none,
   dark_until: MonotonicTime = MonotonicTime.distant_past(),
-  failures: List<MonotonicTime> = [],  // When each transfer that failed did so.
+  hangs: Bool = false,
+  failures: List<MonotonicTime> = [],  // When each transfer that failed or was cut short ended.
+}
+
+// Notes a transfer that got no answer. Returns true if it hung until it was cut short.
+fn Bus.fail_transfer(edit self) -> Bool {
+  has_hung = @hangs and tasks.sleep(1h) is not :woke
+  @failures.push(Clock.monotonic())
+  has_hung
 }
 
 fn Bus.begin_transfer(edit self) {
@@ -65,7 +81,7 @@ Bus is Expander {
     @stall()
     @begin_transfer()
     answer = with Expander = edit @fake { Expander.read_levels() }
-    if answer is :failed { @failures.push(Clock.monotonic()) }
+    if answer is not :value(_) and @fail_transfer() { return :canceled }
     @stall()
     answer
   }
@@ -74,7 +90,7 @@ Bus is Expander {
     @stall()
     @begin_transfer()
     answer = with Expander = edit @fake { Expander.read_capture() }
-    if answer is :failed { @failures.push(Clock.monotonic()) }
+    if answer is not :value(_) and @fail_transfer() { return :canceled }
     @captured = Clock.monotonic()
     @stall()
     answer
@@ -83,7 +99,7 @@ Bus is Expander {
   fn write_interrupt_mask(edit self, pins: u16) -> Expander.write_interrupt_mask {
     @begin_transfer()
     answer = with Expander = edit @fake { Expander.write_interrupt_mask(pins) }
-    if answer is :failed { @failures.push(Clock.monotonic()) }
+    if answer is not :done and @fail_transfer() { return :canceled }
     answer
   }
 
@@ -211,16 +227,27 @@ fn play(
   end = Clock.monotonic() + script.toggles.sum(toggle => toggle.wait) * 1ms
 
   for fault in faults {
+    bus.hangs = fault is :cut_short(_)
     match fault {
       :miss_interrupts(count) => bus.fake.miss_interrupts(count)
       :fail_transfers(count) => bus.fake.fail_transfers(count)
       :lose_captures(count) => bus.fake.lose_captures(count)
-      :lose_power(outage) => bus.outage = outage
+      :lose_power(outage) | :cut_short(outage) => bus.outage = outage
+      :deadline(_) | :cancel(_) => {}
     }
 
-    run.poll(edit scanner, edit bus)
+    match fault {
+      :cut_short(_) => tasks.limit_waits(100ms, () => run.poll(edit scanner, edit bus))
+      :deadline(millis) => tasks.limit_waits(millis * 1ms, () => run.poll(edit scanner, edit bus))
+      :cancel(millis) => tasks.cancel_when(
+        () => run.poll(edit scanner, edit bus),
+        () => { _ = tasks.sleep(millis * 1ms) },
+      )
+      else => run.poll(edit scanner, edit bus)
+    }
   }
 
+  bus.hangs = false
   bus.fake.fail_transfers(0)
   bus.fake.lose_captures(0)
   while Clock.monotonic() <= max(end, bus.dark_until)
@@ -246,8 +273,8 @@ fn Run.expect_rules(self) {
     expect @reports.any(report => report.event.pin() == stretch.pin and report.at >= stretch.from)
   }
 
-  // After a transfer has failed, every key that's on gets an event, but none within the debounce
-  // time.
+  // After a transfer has failed or been cut short, every key that's on gets an event, but none
+  // within the debounce time.
   for failed in @failures {
     later = @reports.filter(report => report.at > failed)
     expect later.all(report => report.captured - failed >= @settings.debounce)
