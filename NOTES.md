@@ -20,7 +20,7 @@ still gives nothing while it's off. Is each of these what you want?
 1. No edge is lost. Each one that was read while its key was on is either in a reported press,
    release or blip, or still pending for its key, even if that has since been turned off.
 2. A key is reported pressed or released only after its pin has been seen to keep still at that
-   level for the debounce time, with no failed transfer in that time.
+   level for the debounce time, with no transfer failed or cut short in that time.
 3. Each key's presses and releases alternate, starting with a press, however it's turned off and on.
 4. After a missed interrupt, the next poll brings every key that's on back in line with its pin.
 5. A key that chatters or sticks never holds up the other keys.
@@ -78,7 +78,8 @@ still gives nothing while it's off. Is each of these what you want?
   or stuck report. No scan is made for chatter, and a poll doesn't go on for a held key.
 - A failed or malformed transfer, of the capture, the levels or the mask, counts as an edge on every
   key that's on. Its debounce time starts again once the bus answers, and a key that hasn't changed
-  gets a blip. A cancel or a deadline counts so only in the read of the capture, and a broken wait never.
+  gets a blip. A transfer that a cancel or a deadline cuts short has failed too, in every rule here,
+  though the caller's error is `:canceled` or `:timed_out`. A wait that's broken or cut short is no edge.
 - After a scan that fails, for any reason, the next is due 5 ms after that scan began. Each further
   failure in a row doubles that, up to the poll interval, and a successful scan sets it back. An
   interrupt still starts a scan sooner. A wait that fails isn't a failed scan.

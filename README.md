@@ -159,7 +159,10 @@ yourself when you turn that key off.
 - A failed or malformed transfer may mean that the expander lost power, so it counts as an edge on
   every key that's on. Each one's debounce time starts again once the bus answers, and a key that
   hasn't changed gets a blip. Keys that were waiting to be reported then come in the order of their
-  pins. A cancel or a deadline does the same only if it cuts short the read of the capture.
+  pins.
+- A transfer that a cancel or a deadline cuts short counts as a failed one, here and everywhere else
+  on this page, since a dead bus may only hang. The error is still `:canceled` or `:timed_out`. A wait
+  that's cut short counts as no edge.
 - After a scan that fails, for any reason, the next is due 5 ms after it began, or at an interrupt
   if that's sooner. Each further failure in a row doubles that time, up to the poll interval.
   `next_scan` gives it too.
@@ -218,12 +221,12 @@ from the expander.
 
 - **No edge is lost.** When a scan reads an edge for a key that's on, the scanner keeps it until a
   scan returns that key's press, release or blip, even if a scan fails or the key is turned off. If
-  any transfer fails, or the capture's read is cut short, that counts as an edge on every key that's
+  any transfer fails or is cut short, that counts as an edge on every key that's
   on. `poll` passes on every event of its scans, once and in order, even if it then fails.
 - **Presses and releases alternate.** Keys start as released, and a scan returns a press or a release
   exactly when the key's state changes. Turning keys off or on changes no key's state.
 - **A press needs the debounce time that you set.** A key is pressed only if an earlier scan saw its
-  pin low, and no scan since saw it move, saw it high or had a transfer fail. The time counts from
+  pin low, and no scan since saw it move, saw it high or failed. The time counts from
   after that scan's reads to before this one's, however long each transfer takes. Releases and
   blips wait likewise.
 - **One poll brings the keys back in line.** When a poll succeeds, each key that's on and whose pin
@@ -268,7 +271,7 @@ doesn't merge it into the keys.
   expander latching every change unless a transfer fails, on nothing else reading its capture, and
   on your provider keeping to the port's rules. An outage that no transfer met breaks the first.
 - They don't say that an edge that's kept is ever reported. That needs the debounce time to pass with
-  no failed transfer, and no read of the capture cut short. A deadline on every poll can prevent that
+  no transfer failed or cut short. A deadline on every poll can prevent that
   for as long as a key is held, even on a bus that works (see REVIEWS.md).
 - Bringing keys back in line assumes that the monotonic clock never goes back.
 - The proofs about `poll` are checked with the demo's handler and provider, and not with yours. They

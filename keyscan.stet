@@ -85,7 +85,8 @@ ScanError is Shown {
 }
 
 // The edges that a failed transfer counts as. The expander may have lost power, and then it forgets
-// what it had captured and latches nothing.
+// what it had captured and latches nothing. A transfer that's cut short has failed too, since a
+// dead bus can hang for longer than the caller will wait.
 const every_edge: u16 = 0xffff
 
 // How soon a scan that failed is tried again, if it's the first failure in a row.
@@ -657,7 +658,7 @@ pub fn Scanner.scan(edit self) -> List<Event> fails ScanError uses Clock, Expand
 
   // After an error the levels are unknown, so no key settled and there's no event to lose here.
   if error is some(reason) {
-    if reason is :bus_failed { @is_in_outage = true }
+    @is_in_outage = true
     fail reason
   }
 
@@ -781,13 +782,13 @@ spec fn has_cancel() -> Bool {
     or Expander.wait_for_interrupt returned :canceled
 }
 
-// Writes the interrupt mask, and then reads. If the bus fails the write, the capture that's
-// returned stands for the edges that an outage may have hidden. A cancel or a deadline hides none.
-fn set_up_and_read(pins: u16) -> (Capture, ScanError?) fails ScanError {
-  write_interrupt_mask(pins) catch :bus_failed {
+// Writes the interrupt mask, and then reads. If the write fails, the capture that's returned stands
+// for the edges that an outage may have hidden.
+fn set_up_and_read(pins: u16) -> (Capture, ScanError?) {
+  write_interrupt_mask(pins) catch reason {
     now = Clock.monotonic()
     blind = Reading { edges: every_edge, levels: none, started: now, ended: now }
-    return (Capture(blind), ScanError.bus_failed)
+    return (Capture(blind), reason)
   }
 
   read_registers()
@@ -823,7 +824,7 @@ fn read_registers() -> (Capture, ScanError?) {
     levels = read_levels()
   } catch reason {
     error = reason
-    if reason is :bus_failed { edges = every_edge }
+    edges = every_edge
   }
 
   (Capture(Reading { edges, levels, started, ended: Clock.monotonic() }), error)

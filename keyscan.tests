@@ -335,10 +335,10 @@ test "each way in which the levels' read can go wrong is reported, and isn't tak
   Expander.read_levels.answer_next(answer)
   expect scanner.poll_error() == error
 
-  // A failed transfer is an edge on every key. After a deadline or a cancel, a guess of high would
-  // give key 0 a blip, and a guess of low would give the others one.
-  blips = if error is :bus_failed { all_pins.map(pin => Event.blip(pin)) } else { [] }
-  expect poll_for(edit scanner, 100ms) == blips and scanner.is_pressed(0)
+  // A guess at the levels would start some key's debounce time before the bus had answered.
+  expect scanner.scan_after(20ms) == []
+  expect poll_for(edit scanner, 100ms) == all_pins.map(pin => Event.blip(pin))
+  expect scanner.is_pressed(0)
 }
 
 test "each way in which the mask's write can go wrong is reported, and it's written again" {
@@ -354,8 +354,7 @@ test "each way in which the mask's write can go wrong is reported, and it's writ
   Expander.write_interrupt_mask.answer_next(answer)
   expect scanner.poll_error() == error
   expect Expander.read_capture never called
-  expect scanner.poll_once()
-    == if error is :bus_failed { [:blip(0), :pressed(2)] } else { [:pressed(2)] }
+  expect scanner.poll_once() == [:blip(0), :pressed(2)]
   expect Expander.interrupt_mask == 0b101
 }
 
@@ -603,11 +602,8 @@ test "a capture's edges are kept when the levels then can't be read" {
   _ = tasks.sleep(5ms)
   expect scanner.poll_error() == error
   expect Expander.capture == 0
-
-  // Only the failed transfer counts as an edge on the other keys too.
-  moved = all_pins.filter(pin => error is :bus_failed or pin is 1 | 2)
   expect poll_for(edit scanner, 100ms)
-    == moved.map(pin => if pin == 2 { Event.pressed(2) } else { Event.blip(pin) })
+    == all_pins.map(pin => if pin == 2 { Event.pressed(2) } else { Event.blip(pin) })
 }
 
 test "an edge between a scan's reads can't confirm a level that was never read" {
@@ -642,11 +638,10 @@ test "whatever the simulator does to the bus, a held key ends up pressed, once" 
   expect events.filter(event => event is not :blip(_)) == [:pressed(0)]
 }
 
-test "a canceled scan neither begins nor ends an outage for a key that's then turned on" {
+test "a canceled scan begins an outage, or carries one on, for a key that's then turned on" {
   var scanner = running_scanner(Settings { pins: 1 })
   scanner.set_keys_on(0)
-  has_failed = each(false, true)
-  if has_failed {
+  if each(false, true) {
     Expander.fail_transfers()
     expect scanner.scan() fails :bus_failed
   }
@@ -654,5 +649,5 @@ test "a canceled scan neither begins nor ends an outage for a key that's then tu
   Expander.read_capture.answer_next(:canceled)
   expect scanner.scan() fails :canceled
   scanner.set_keys_on(1)
-  expect poll_for(edit scanner, 100ms) == if has_failed { [:blip(0)] } else { [] }
+  expect poll_for(edit scanner, 100ms) == [:blip(0)]
 }

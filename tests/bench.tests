@@ -9,7 +9,7 @@ import tasks
 pub type Bench {
   pub fake: FakeExpander,
   start: MonotonicTime,
-  pub hang_time: Duration = 0s,  // How long a transfer that's going to fail hangs first.
+  pub hang_time: Duration = 0s,          // How long a transfer that's going to fail hangs first.
   pub failing_captures: List<Int> = [],  // A read that begins at one of these times doesn't arrive.
   pub scans: List<Int> = [],             // When each scan began.
   pub mask_writes: List<Int> = [],       // When each write of the mask began.

@@ -104,7 +104,7 @@ data Entry {
   events: List<Event>,
 }
 
-// `level` is the last that was read, unless an edge was counted or read without one since.
+// `level` is the last that was read, unless a scan has failed since.
 data Model {
   pin: Pin,
   settings: Settings,
@@ -198,7 +198,7 @@ fn Model.add(edit self, scan: Scan) -> Event? {
     if pin == @pin { @switch(began) }
   }
 
-  @is_in_outage = plain is none and (@is_in_outage or bus.fault?.is_cancel == false)
+  @is_in_outage = plain is none
   events = (plain else []).filter(event => event.pin() == @pin)
   if not @is_on {
     expect events == []
@@ -209,12 +209,9 @@ fn Model.add(edit self, scan: Scan) -> Event? {
   has_edge = bus.transfers.has(:capture) and (bus.edges >> @pin) % 2 == 1
   level = (bus.levels >> @pin) % 2 == 1
   has_moved = plain is not none and (has_edge or @level == not level)
-  is_counted = was_owed
-    or (plain is none
-      and bus.fault is some(fault)
-      and (has_edge or not fault.is_cancel or fault.transfer is :capture))
+  is_counted = was_owed or plain is none
 
-  if plain is not none { @level = level } else if is_counted { @level = none }
+  @level = if plain is none { none } else { level }
   was_settled = @entries.last()?.is_settled else true
   expect events == [] or not (was_settled or has_moved or is_counted)
   @entries.push(Entry {

@@ -75,20 +75,27 @@ test "a poll doesn't go on just because a key is held" {
   expect bench.poll_until(edit scanner, 125) == [] and bench.now() == 154
 }
 
-test "a canceled scan pauses the held time though it unsettles no key, and a failed wait doesn't" {
+test "a scan that's cut short unsettles each key and pauses its held time, and a wait doesn't" {
   var bench = Bench(), scanner = Scanner(settings)
   bench.hold(3, 100, 700)
   expect bench.poll_until(edit scanner, 150) == [(124, :pressed(3))]
   is_in_scan = each(false, true)
   with Expander = edit bench {
     // The deadline comes as the scan at 182 reads the levels, or else in the wait before that scan.
-    expect tasks.limit_waits(if is_in_scan { 29.5ms } else { 10ms }, () => {
-      scanner.poll(_ => {})
-    }) fails :timed_out
+    if is_in_scan {
+      _ = tasks.sleep(28ms)
+      expect tasks.limit_waits(1.5ms, () => scanner.scan()) fails :timed_out
+    } else {
+      expect tasks.limit_waits(10ms, () => scanner.poll(_ => {})) fails :timed_out
+    }
   }
 
   expect bench.poll_until(edit scanner, 2000)
-    == [(if is_in_scan { 659 } else { 624 }, :long_press(3)), (724, :released(3))]
+    == if is_in_scan {
+      [(212, :blip(3)), (212, :blip(5)), (682, :long_press(3)), (724, :released(3))]
+    } else {
+      [(624, :long_press(3)), (724, :released(3))]
+    }
 }
 
 test "a key that repeats gets no long press, and each press starts with the delay" {
