@@ -7,6 +7,48 @@ import ./bench { Bench }
 
 const settings = Settings { pins: 0b10_1000 }
 
+// A program with other work, which gives each poll a deadline and polls again at once.
+fn Bench.poll_briefly(
+  edit self,
+  edit scanner: Scanner,
+  end: Int,
+  deadline: Int,
+) -> List<(Int, Event)> {
+  var events = List<(Int, Event)>()
+  with Expander = edit self {
+    while Expander.now() < end {
+      tasks.limit_waits(deadline * 1ms, () => {
+        scanner.poll(event => events.push((Expander.now(), event)))
+      }) catch :timed_out {}
+    }
+  }
+
+  events
+}
+
+fn untimed(events: [(Int, Event)]) -> List<Event> { events.map(((_, event)) => event) }
+
+test "a held key is pressed and released, though each poll has a deadline" {
+  var bench = Bench(), scanner = Scanner(settings)
+  bench.fake.transfer_time = 2ms
+  bench.hold(3, 103, 2103)
+  events = bench.poll_briefly(edit scanner, 2500, deadline: 10)
+  expect untimed(events) == [:pressed(3), :released(3)]
+  expect events[0].0 <= 180 and events[1].0 <= 2180
+}
+
+test "so is an 80 ms tap, whenever it comes, with any deadline longer than three transfers" {
+  transfer_time = each(1, 2)
+  deadline = each(3 * transfer_time + 1..=50)
+  for from in 100..160 {
+    var bench = Bench(), scanner = Scanner(settings)
+    bench.fake.transfer_time = transfer_time * 1ms
+    bench.hold(3, from, from + 80)
+    expect untimed(bench.poll_briefly(edit scanner, from + 160, deadline))
+      == [:pressed(3), :released(3)]
+  }
+}
+
 // A user's own loop, which scans at each interrupt and whenever a scan is due, and gives each scan
 // 20 ms. Returns each event with its time.
 fn Bench.scan_until(edit self, edit scanner: Scanner, end: Int) -> List<(Int, Event)> {
