@@ -19,7 +19,9 @@ fn Bench.poll_briefly(
     while Expander.now() < end {
       tasks.limit_waits(deadline * 1ms, () => {
         scanner.poll(event => events.push((Expander.now(), event)))
-      }) catch :timed_out {}
+      }) catch reason {
+        expect reason is not :canceled
+      }
     }
   }
 
@@ -47,6 +49,32 @@ test "so is an 80 ms tap, whenever it comes, with any deadline longer than three
     expect untimed(bench.poll_briefly(edit scanner, from + 160, deadline))
       == [:pressed(3), :released(3)]
   }
+}
+
+type Few = Int where 0 <= it <= 5
+type Millis = Int where 1 <= it <= 70
+
+// A while in which the transfers and the deadlines have any length, and the bus may be dead.
+data Spell { length: Millis, transfer_time: Millis?, deadline: Millis, hang_time: Millis? }
+
+test "whatever the bus and the deadlines were before, a held key is heard once they're steady" (
+  spells: List<Spell>,
+  transfer_time: Few,
+  spare_time: Millis,
+  pause: Millis,
+) {
+  var bench = Bench(), scanner = Scanner(settings)
+  for spell in spells {
+    bench.fake.transfer_time = (spell.transfer_time else 0) * 1ms
+    bench.hang_time = (spell.hang_time else 0) * 1ms
+    if spell.hang_time is not none { bench.go_dark(0ms, spell.length * 1ms) }
+    _ = bench.poll_briefly(edit scanner, bench.now() + spell.length, spell.deadline)
+  }
+
+  bench.fake.transfer_time = transfer_time * 1ms
+  bench.hold(3, pause, pause + 400)
+  events = bench.poll_briefly(edit scanner, bench.now() + 600, 3 * transfer_time + spare_time)
+  expect untimed(events).filter(event => event is not :blip(_)) == [:pressed(3), :released(3)]
 }
 
 // A user's own loop, which scans at each interrupt and whenever a scan is due, and gives each scan

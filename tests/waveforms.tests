@@ -118,7 +118,8 @@ data Run {
   failures: List<MonotonicTime> = [],
   polls: List<MonotonicTime> = [],  // When each poll that succeeded began.
   breaks: List<Break> = [],
-  switches: Deque<Pin?> = Deque(),  // The key to turn off or on before each of the next polls.
+  switches: Deque<Pin?> = Deque(),       // The key to turn off or on before each of the next polls.
+  deadlines: Deque<Duration> = Deque(),  // The polls have each of these in turn, again and again.
 }
 
 fn Run.is_off(self, pin: Pin) -> Bool {
@@ -177,12 +178,14 @@ fn script_pins(edit fake: FakeExpander, script: Script) -> List<Stretch> {
 // Polls once, and checks that if it succeeds, each pin that kept still is reported as it is.
 fn Run.poll(edit self, edit scanner: Scanner, edit bus: Bus) {
   if @switches.pop_front() is some(next) and next is some(pin) { @switch(edit scanner, pin) }
+  deadline = @deadlines.pop_front()
+  if deadline is some(time) { @deadlines.push_back(time) }
   start = Clock.monotonic()
   with Expander = edit bus {
-    scanner.poll(event => {
+    tasks.limit_waits(deadline else forever, () => scanner.poll(event => {
       expect not @is_off(event.pin())
       @reports.push(Report { event, at: Clock.monotonic(), captured: Expander.captured })
-    }) catch _ {
+    })) catch _ {
       return
     }
   }
@@ -196,7 +199,7 @@ fn Run.poll(edit self, edit scanner: Scanner, edit bus: Bus) {
 }
 
 // Polls until the script and the faults are over and every key has had time to settle. Any key
-// that `switches` leaves off is turned back on for the last poll.
+// that `switches` leaves off is turned back on for the last poll, which has no deadline.
 fn play(
   script: Script,
   faults: [Fault],
@@ -204,6 +207,7 @@ fn play(
   has_interrupts: Bool = true,
   timed: Settings = Settings {},
   switches: [Wire?] = [],
+  deadlines: [Duration] = [],
 ) -> Run {
   sim.set_max_delay(0ms)
   settings = Settings {
@@ -222,6 +226,7 @@ fn play(
     run.switches.push_back(next.map(wire => script.pin_of(wire)))
   }
 
+  for time in deadlines { run.deadlines.push_back(time) }
   var bus = Bus { fake, stalls: Deque() }
   for millis in stalls { bus.stalls.push_back(millis) }
   end = Clock.monotonic() + script.toggles.sum(toggle => toggle.wait) * 1ms
@@ -260,6 +265,7 @@ fn play(
     if run.is_off(script.pin_of(wire)) { run.switch(edit scanner, script.pin_of(wire)) }
   }
 
+  run.deadlines = Deque()
   run.poll(edit scanner, edit bus)
   run.failures = bus.failures
   run
@@ -330,14 +336,19 @@ test "the rules hold however keys are turned off and on" (
   play(script, faults, stalls, switches: switches).expect_rules()
 }
 
-test "a level that holds long enough is reported in time" (script: Script, has_interrupts: Bool) {
-  run = play(script, [], [], has_interrupts)
+// Each poll has one of these deadlines, if there are any.
+fn expect_in_time(script: Script, has_interrupts: Bool, deadlines: [Duration] = []) {
+  run = play(script, [], [], has_interrupts, deadlines: deadlines)
   run.expect_rules()
+  expect run.failures == []
 
   // The edge can just miss a scan. One more finds it, and another is under way when it's due.
   scan_time = 2ms * script.transfer_time
   wait = if has_interrupts { 0ms } else { run.settings.poll_interval }
-  delay = wait + run.settings.debounce + 4 * scan_time
+
+  // A deadline can put off the scan that finds it, and the one that confirms it, by four transfers.
+  put_off = if deadlines.is_empty() { 0ms } else { 8ms * script.transfer_time }
+  delay = wait + run.settings.debounce + 4 * scan_time + put_off
 
   for stretch in run.stretches {
     deadline = stretch.from + delay
@@ -349,6 +360,19 @@ test "a level that holds long enough is reported in time" (script: Script, has_i
     )
     expect (latest?.event is some(:pressed(_))) == stretch.is_low
   }
+}
+
+test "a level that holds long enough is reported in time" (script: Script, has_interrupts: Bool) {
+  expect_in_time(script, has_interrupts)
+}
+
+test "so it is if each poll has a deadline longer than three transfers, and none is cut short" (
+  script: Script,
+  has_interrupts: Bool,
+  spare_times: List<Millis>,
+) {
+  shortest = 3 * script.transfer_time + 1
+  expect_in_time(script, has_interrupts, spare_times.map(spare => (shortest + spare) * 1ms))
 }
 
 data Times {
