@@ -36,6 +36,9 @@ still gives nothing while it's off. Is each of these what you want?
 13. Turning one key off or on never loses another key's edge, and never restarts or pauses its
     debounce time, held time or unsettled time.
 14. For a program that never turns a key off, being able to changes no event or transfer.
+15. If the bus works and its transfers take a steady time, a key that's held still is pressed, and
+    then released, with any deadline on each poll that's longer than three transfers.
+16. With no deadline, no scan is put off.
 
 ## Other rules
 
@@ -83,6 +86,12 @@ still gives nothing while it's off. Is each of these what you want?
 - After a scan that fails, for any reason, the next is due 5 ms after that scan began. Each further
   failure in a row doubles that, up to the poll interval, and a successful scan sets it back. An
   interrupt still starts a scan sooner. A wait that fails isn't a failed scan.
+- A poll puts off a scan unless the time to its deadline is more than twice what the last successful
+  scan's two reads took, and more than twice what any failed scan since took. It then waits for the
+  deadline, and fails with `:timed_out`, or `:canceled` if that comes first. That's no failed scan,
+  and no edge. The scan is due at once, even if it's a retry that an interrupt brought forward.
+- Those times are forgotten when a scan is put off, so the next poll makes it if it has any time at
+  all. The first scan isn't put off, nor is a retry that's due when its poll begins, or a `scan` call.
 - The interrupt mask has the keys that are on. A scan first writes it if it's the first, follows a
   failed one or a change of those keys, or begins a second or more after the last that wrote it
   began. No extra scan is made for its age.

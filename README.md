@@ -8,8 +8,9 @@ on while it runs. It comes with a fake expander for testing your keypad logic.
 
 ## Using it
 
-Add it with `stet add DIR acme/keyscan`, and write `may use Clock` under its entry in package.stet.
-If your tests use the fake, which sleeps, write `may use Clock, tasks`.
+Add it with `stet add DIR acme/keyscan`, and write `may use Clock, tasks` under its entry in
+package.stet. It needs `tasks` because `poll` looks at your deadline, and may sleep until it. So a
+function of yours that polls and lists what it `uses` has to list `tasks` too.
 
 ```stet
 import acme/keyscan { Expander, Repeat, Scanner, Settings }
@@ -74,7 +75,36 @@ record how long a pin was low, so a tap that ends before it's confirmed is a bli
 key is sure to be pressed if it's held still for longer than `debounce`, plus `poll_interval` if its
 interrupt is missed, plus the time of four scans. With the defaults, that's about 20 ms, or 50 ms
 after a missed interrupt. It assumes that you keep polling, so hand slow work to another task, and
-that the bus works.
+that the bus works. A deadline adds a little to those times.
+
+## Deadlines and cancels
+
+A program with other work can give each poll a deadline:
+
+```stet
+tasks.limit_waits(10ms, () => scanner.poll(handle)) catch reason {
+  // A deadline that passes just as a transfer ends can come as `:canceled`.
+  if reason is :bus_failed or tasks.is_canceled() { fail reason }
+}
+```
+
+If the bus works and its transfers take a steady time, a key that's held still is pressed, and then
+released, with **any deadline longer than three transfers**. A transfer that's cut short would restart
+every key's debounce time, so `poll` doesn't begin a scan with the time of four transfers or less
+left, going by how long the last scan took. It waits for the deadline and fails with `:timed_out`, and
+the next poll makes that scan at once. So each scan can come up to four transfers late, plus the time
+that you take to poll again. A press or a release needs two scans.
+
+Each of these can still cut a transfer short. That loses no edge, but every key that's on gets a blip,
+and a short tap may be one too. **If it happens within every debounce time, no key is ever pressed.**
+
+- **A deadline of three transfers or less.** A scan that writes the mask doesn't fit, and once one has
+  failed, every retry has to write it. Time that you spend under the deadline before the poll counts.
+- **Uneven transfers.** A scan can be cut short if it takes over twice as long as the last one's reads.
+  And after one slow scan, the next can be put off by up to twice that time, though only once.
+- **A cancel,** which `poll` can't see coming. So use a deadline, and not a cancel, to end each poll.
+- **A deadline on `scan`,** which always reads at once. Give each call more than three transfers of
+  its own, after any wait for the interrupt.
 
 ## Long presses, repeats, and stuck or chattering keys
 
@@ -251,12 +281,13 @@ from the expander.
   with no edge. A failed scan adds to neither time, and makes no key stuck or chattering.
 - **A missed interrupt can't put off a scan.** The next one is always due within the poll interval.
   After a successful scan, it's also due as soon as any key could settle, or a settled key could get
-  a long press, a repeat or a stuck report. `poll` asks to wait no longer than that.
+  a long press, a repeat or a stuck report. `poll` asks to wait no longer than that for an interrupt.
+  If it puts off a scan for a deadline, that scan is then due at once, and no key has changed.
 - **Bus faults are reported.** `poll` and `scan` fail exactly when a transfer or a wait goes wrong,
-  with the error for that fault. But if a scan was already due, `poll` ignores a malformed answer to
-  its wait, and scans. A failed scan settles no key.
+  with the error for that fault, or when `poll` puts off a scan. But if a scan was already due, `poll`
+  ignores a malformed answer to its wait. A failed scan settles no key.
 - **The first retry is due in 5 ms.** That counts from when the failed `scan` began, if the one before
-  it succeeded. No retry is due sooner. A poll interval under 5 ms takes the place of that time.
+  it succeeded. No scan asks for a retry sooner. A poll interval under 5 ms takes the place of that time.
 - **The mask is kept fresh.** `scan` writes the mask of the keys that are on before it reads if it's
   the first, follows a failure or a change of those keys, or begins a second or more after the last
   that did. No other scan writes it. A change makes a scan due at once, unless the last one failed.
@@ -271,8 +302,7 @@ doesn't merge it into the keys.
   expander latching every change unless a transfer fails, on nothing else reading its capture, and
   on your provider keeping to the port's rules. An outage that no transfer met breaks the first.
 - They don't say that an edge that's kept is ever reported. That needs the debounce time to pass with
-  no transfer failed or cut short. A deadline on every poll can prevent that
-  for as long as a key is held, even on a bus that works (see REVIEWS.md).
+  no transfer failed or cut short.
 - Bringing keys back in line assumes that the monotonic clock never goes back.
 - The proofs about `poll` are checked with the demo's handler and provider, and not with yours. They
   follow each event as far as the one-line helper that calls your handler.
@@ -288,6 +318,7 @@ uneven transfers. Nothing has run on real hardware.
   A dead bus is still tried at each interrupt, so a line that stays asserted needs the pause above.
 - That the time to a retry doubles with each failure in a row, and that `poll` keeps to `scan`'s
   times for retries and for the mask.
+- That keys are heard when each poll has a deadline, and which scans are put off for one.
 - That the interrupts come back after an outage that no transfer met.
 - That `poll` gives the timed events on time, and doesn't go on just because a key is held.
 - That the timed events change no other event, and bring a scan forward only for a long press, a

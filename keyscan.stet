@@ -7,6 +7,7 @@ pub module
 
 must not panic
 
+import tasks
 import ./debounce { Key }
 import ./history { Watch, held_level, is_in_order, is_set, kept_level }
 import ./keypad { Capture, Keypad, Reading }
@@ -114,6 +115,10 @@ pub unique type Scanner {
 
   // How soon to try again if the next scan fails, unless the poll interval is shorter.
   retry_delay: Duration = first_retry_delay,
+
+  // A poll puts off a scan unless more than this is left before its deadline. It's twice what the
+  // last reading took, which leaves room for the mask and a transfer to spare.
+  scan_allowance: Duration = 0s,
 
   // Every reading so far. Only proofs see it, and a build keeps none of them.
   readings: ProofOnly<List<Reading>> = proof_only([]),
@@ -278,7 +283,10 @@ pub fn Scanner.set_keys_on(edit self, pins: u16) uses nothing {
 //
 // Each event goes to `report` as soon as it's known, so a later failure loses none. A poll can fail
 // without having waited, so pause before the next.
-pub fn Scanner.poll(edit self, report: fn(Event)) fails ScanError uses Clock, Expander {
+//
+// A scan that the task's deadline might cut short is left to the next poll, and this one fails with
+// `:timed_out` when the deadline comes.
+pub fn Scanner.poll(edit self, report: fn(Event)) fails ScanError uses Clock, Expander, tasks {
   // `report` gets every event of every scan, once and in order, even if the poll then fails.
   claim reported(report_one.calls) == scanned(Scanner.scan.calls) except [report]
 
@@ -291,7 +299,7 @@ pub fn Scanner.poll(edit self, report: fn(Event)) fails ScanError uses Clock, Ex
   claim (fails :timed_out) == has_timeout() except [report, Expander]
   claim (fails :canceled) == has_cancel() except [report, Expander]
 
-  // It never puts off a scan, either by a longer wait or by leaving the next one due later.
+  // It never waits for an interrupt past the time of a scan, or leaves the next one due later.
   spec due = old @next_scan
   spec interval = old @poll_interval
   claim before Expander.wait_for_interrupt(limit) {
@@ -331,7 +339,8 @@ pub fn Scanner.poll(edit self, report: fn(Event)) fails ScanError uses Clock, Ex
     invariant reported(report_one.calls) == scanned(Scanner.scan.calls)
     invariant @has_kept_edges(old @keypad)
     invariant @has_reported_changes(old @keypad)
-    invariant is_on_time(@next_scan, due, interval)
+    invariant Scanner.scan called
+    invariant any Clock.monotonic() returned now { @next_scan <= now + interval }
     invariant not (has_bus_fault() or has_timeout() or has_cancel())
     invariant @readings.size > first and @readings[first].levels is not none
     invariant if is_clock_steady() { @readings[first].ended <= first_ended }
@@ -414,16 +423,47 @@ fn Scanner.wait_and_scan(edit self) -> List<Event> {
 
   claim if succeeds { @adds_reading_to(old @readings) } except [Expander]
 
+  // A scan is only put off if the deadline is near.
+  claim before Scanner.put_off_scan(_) {
+    last time_to_deadline() returned left and left <= old @scan_allowance
+  } except [Expander]
+
   limit = max(@next_scan - Clock.monotonic(), 0s)
   match Expander.wait_for_interrupt(limit) {
-    :interrupt | :no_interrupt => @scan()
+    :interrupt | :no_interrupt => {}
 
     // There was nothing to wait for, and a broken interrupt line mustn't stop the timer's scans.
-    :malformed if limit == 0s => @scan()
+    :malformed if limit == 0s => {}
     :malformed => fail ScanError.bus_failed
     :timed_out => fail ScanError.timed_out
     :canceled => fail ScanError.canceled
   }
+
+  // A retry that's due as its poll begins has all the time that the next poll could give it.
+  is_retry_due = not @is_set_up and limit == 0s
+  if not is_retry_due and time_to_deadline() <= @scan_allowance { fail @put_off_scan() }
+  @scan()
+}
+
+// A claim can't name the functions of `tasks`, but it can name this.
+fn time_to_deadline() -> Duration { tasks.deadline_left() }
+
+// Leaves a scan to the next poll, since cutting it short would restart every key's debounce time.
+// Waits for the deadline, and returns how that ended.
+fn Scanner.put_off_scan(edit self) -> ScanError {
+  claim result is :timed_out | :canceled
+
+  // The scan is due at once, and the next poll makes it however little time it has. So an allowance
+  // that's too large, as it is after one slow scan, can't put it off for good.
+  claim identical(self, Scanner { ..old self, next_scan: @next_scan, scan_allowance: 0s })
+  claim @next_scan <= old @next_scan and any Clock.monotonic() returned now { @next_scan <= now }
+
+  @next_scan = min(@next_scan, Clock.monotonic())
+  @scan_allowance = 0s
+
+  // If an earlier wait ended at the deadline, this one calls that a cancel, so ask for the reason.
+  _ = tasks.sleep(forever)
+  if tasks.cancel_reason() is none | some(:timed_out) { :timed_out } else { :canceled }
 }
 
 // Reads the expander once, and returns the events of the keys that have settled, and then the timed
@@ -658,6 +698,8 @@ pub fn Scanner.scan(edit self) -> List<Event> fails ScanError uses Clock, Expand
 
   // After an error the levels are unknown, so no key settled and there's no event to lose here.
   if error is some(reason) {
+    // A whole scan may take longer than this one got, so the allowance grows until one fits.
+    @scan_allowance = max(@scan_allowance, (reading.ended - began) * 2)
     @is_in_outage = true
     fail reason
   }
@@ -665,6 +707,7 @@ pub fn Scanner.scan(edit self) -> List<Event> fails ScanError uses Clock, Expand
   @is_set_up = true
   @is_in_outage = false
   @retry_delay = first_retry_delay
+  @scan_allowance = (reading.ended - reading.started) * 2
 
   // The time around a failed scan doesn't count, since the keys weren't watched in it.
   elapsed = if was_set_up { began - @last_success } else { 0s }
@@ -773,6 +816,7 @@ spec fn has_timeout() -> Bool {
     or Expander.read_levels returned :timed_out
     or Expander.write_interrupt_mask returned :timed_out
     or Expander.wait_for_interrupt returned :timed_out
+    or Scanner.put_off_scan returned :timed_out
 }
 
 spec fn has_cancel() -> Bool {
@@ -780,6 +824,7 @@ spec fn has_cancel() -> Bool {
     or Expander.read_levels returned :canceled
     or Expander.write_interrupt_mask returned :canceled
     or Expander.wait_for_interrupt returned :canceled
+    or Scanner.put_off_scan returned :canceled
 }
 
 // Writes the interrupt mask, and then reads. If the write fails, the capture that's returned stands

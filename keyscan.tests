@@ -581,6 +581,27 @@ test "a deadline at any point of a poll ends it, and loses no press" {
   expect events.filter(event => event is not :blip(_)) == [:pressed(0)]
 }
 
+// A board whose wait ends at the deadline as if nothing were wrong. On a real clock, any can.
+type QuietLine {}
+
+QuietLine is Expander {
+  forward read_levels, read_capture, write_interrupt_mask
+
+  fn wait_for_interrupt(self, limit: Duration) -> Expander.wait_for_interrupt {
+    _ = tasks.sleep(limit)
+    :no_interrupt
+  }
+}
+
+test "a scan that's put off because its wait ended at the deadline isn't taken to be canceled" {
+  var scanner = running_scanner()
+  with Expander = QuietLine {} {
+    expect tasks.limit_waits(10ms, () => scanner.poll_once()) fails :timed_out
+  }
+
+  expect poll_for(edit scanner, 100ms) == []
+}
+
 test "an edge between a scan's reads doesn't cost its key a second debounce time" {
   use_exact_times()
   var scanner = running_scanner()

@@ -51,6 +51,74 @@ test "so is an 80 ms tap, whenever it comes, with any deadline longer than three
   }
 }
 
+test "a scan that's put off keeps its interrupt, and its poll ends at the deadline or a cancel" {
+  var bench = Bench(), scanner = Scanner(Settings { ..settings, poll_interval: 10s })
+  bench.hold(3, 9, 100)
+  expect bench.poll_until(edit scanner, 1) == [] and bench.now() == 3
+  is_canceled = each(false, true)
+
+  // The interrupt comes with the time of four transfers left.
+  with Expander = edit bench {
+    expect tasks.cancel_when(
+      () => tasks.limit_waits(10ms, () => some(scanner.poll(_ => {})) catch reason {
+        expect reason == if is_canceled { :canceled } else { :timed_out }
+        none
+      }),
+      () => {
+        _ = tasks.sleep(if is_canceled { 8ms } else { 1s })
+      },
+    ) is none
+  }
+
+  ended = bench.now()
+  expect ended == if is_canceled { 11 } else { 13 }
+  expect bench.poll_until(edit scanner, 50) == [(ended + 24, :pressed(3)), (124, :released(3))]
+}
+
+test "a tap is heard if one deadline covers several polls and a slow handler" {
+  var bench = Bench(), scanner = Scanner(Settings { ..settings, poll_interval: 1ms })
+  var events = List<Event>()
+  deadline = each(4..=30) * 1ms
+  bench.hold(3, 100, 180)
+  with Expander = edit bench {
+    while Expander.now() < 300 {
+      tasks.limit_waits(deadline, () => {
+        loop {
+          scanner.poll(event => {
+            events.push(event)
+            _ = tasks.sleep(1ms)
+          })
+        }
+      }) catch _ {}
+    }
+  }
+
+  expect events == [:pressed(3), :released(3)]
+}
+
+test "one slow scan puts off the next by just one deadline" {
+  var bench = Bench(), scanner = Scanner(settings)
+  bench.fake.transfer_time = 100ms
+  expect bench.poll_until(edit scanner, 1) == [] and bench.now() == 300
+  bench.fake.transfer_time = 1ms
+  bench.fake.press(3)
+  expect bench.poll_briefly(edit scanner, 400, deadline: 50) == [(374, :pressed(3))]
+}
+
+test "a retry isn't put off because the bus hung for a whole deadline" {
+  var bench = Bench(), scanner = Scanner(settings)
+  bench.hang_time = 1s
+  bench.go_dark(0ms, 400ms)
+  expect bench.poll_briefly(edit scanner, 600, deadline: 500) == [(525, :blip(3)), (525, :blip(5))]
+}
+
+test "a deadline that no scan fits in still ends each poll on time, and loses no edge" {
+  var bench = Bench(), scanner = Scanner(settings)
+  bench.hold(3, 100, 200)
+  expect bench.poll_briefly(edit scanner, 300, deadline: each(1, 2)) == [] and bench.now() == 300
+  expect untimed(bench.poll_until(edit scanner, 400)) == [:blip(3), :blip(5)]
+}
+
 type Few = Int where 0 <= it <= 5
 type Millis = Int where 1 <= it <= 70
 
