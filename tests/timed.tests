@@ -46,13 +46,35 @@ test "each press has its own long press" {
   ]
 }
 
-test "a blip pauses the held time, and doesn't start it again" {
+test "a blip costs only the held time since the last scan" {
   var bench = Bench()
   bench.hold(3, 100, 800)
   bench.fake.release(3, after: 310ms)
   bench.fake.press(3, after: 310.5ms)
   expect bench.run(2000)
-    == [(124, :pressed(3)), (334, :blip(3)), (654, :long_press(3)), (824, :released(3))]
+    == [(124, :pressed(3)), (334, :blip(3)), (632, :long_press(3)), (824, :released(3))]
+}
+
+// The key goes down at 100, and then opens for 0.5 ms every 40 ms.
+fn run_poor_contact(chosen: Settings) -> List<(Int, Event)> {
+  var bench = Bench()
+  bench.fake.press(3, after: 100ms)
+  for at in 140..2000 by 40 {
+    bench.fake.release(3, after: at * 1ms)
+    bench.fake.press(3, after: at * 1ms + 500us)
+  }
+
+  bench.run(2000, chosen)
+}
+
+test "a jammed key with a poor contact gets its long press, and is reported stuck" {
+  plain = run_poor_contact(Settings { pins: settings.pins })
+  expect plain[0] == (124, :pressed(3)) and plain.count(((_, event)) => event == :blip(3)) == 47
+  expect plain.has((1044, :blip(3)))
+
+  // The sort is stable, so the long press follows its scan's blip.
+  timed: List<(Int, Event)> = [(1044, :long_press(3)), (1486, :stuck(3))]
+  expect run_poor_contact(settings) == (plain + timed).sorted_by(((at, _)) => at)
 }
 
 test "a scan gives its presses before its long presses" {
@@ -138,7 +160,7 @@ test "an outage pauses the held time, and nothing repeats on a dead bus" {
     (424, :repeat(5)),
     (2042, :blip(3)),
     (2042, :released(5)),
-    (2242, :long_press(3)),
+    (2219, :long_press(3)),
     (2324, :released(3)),
   ]
 }
