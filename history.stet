@@ -91,6 +91,7 @@ pub spec fn explains(readings: [Reading], watch: Watch, on: u16, pin: Pin, key: 
       is_justified(key, pin, readings, watch)
         and is_current(key, pin, readings, watch)
         and (not key.is_deferred or watch.first == readings.size)
+        and (key.is_deferred or not key.is_pressed or watch.first < readings.size)
     } else {
       key.pending is none and (key.is_deferred or not key.is_pressed)
     }

@@ -145,6 +145,9 @@ pub unique type Scanner {
   // Only a pressed key can be stuck, and only an unsettled one can be chattering.
   claim every pin: Pin { timed_rules.fits(@timers.keys[pin], @keypad.keys[pin]) }
 
+  // The last reading has the levels just if its scan succeeded.
+  claim @is_set_up == (@readings.last()?.levels is not none)
+
   // Only failures make the delay longer, and nothing makes it shorter than it starts.
   claim @retry_delay >= 5ms and (not @is_set_up or @retry_delay == 5ms)
 
@@ -579,6 +582,24 @@ pub fn Scanner.scan(edit self) -> List<Event> fails ScanError uses Clock, Expand
       }
   } except [Expander]
 
+  // By the readings alone: a pressed key's held time grows by the time since the scan before, just
+  // if it was on for both, and its pin was seen to stay low from one to the other.
+  spec previous = old @readings.size - 1
+  claim if succeeds {
+    every pin: Pin {
+      if @is_pressed(pin) {
+        has_stayed_low = (old self).is_pressed(pin)
+          and is_set(@keypad.on, pin)
+          and @watches[pin].first <= previous
+          and kept_level(@readings, pin, true, previous)
+
+        @held_time(pin)
+          == (old self).held_time(pin)
+            + if has_stayed_low { @last_success - old @last_success } else { 0s }
+      }
+    }
+  }
+
   // A key is stuck from that report until its release, and chattering from that one until it
   // settles.
   claim if succeeds {
@@ -760,6 +781,8 @@ spec fn has_read_low_and_still(pin: Pin) -> Bool {
 }
 
 spec fn Scanner.is_pending(self, pin: Pin) -> Bool { @keypad.keys[pin].is_owed() }
+
+spec fn Scanner.held_time(self, pin: Pin) -> Duration { @timers.keys[pin].hold.time }
 
 spec fn Scanner.is_settled(self, pin: Pin, is_low: Bool) -> Bool {
   @is_pressed(pin) == is_low and not @is_pending(pin)

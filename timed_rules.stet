@@ -35,8 +35,15 @@ pub spec fn is_on(event: Event, timing: Timing) -> Bool {
   }
 }
 
+// The scan before left the key on and pressed, both read its pin low, and this one neither found
+// nor counted an edge.
 spec fn KeyScan.stayed_held(self) -> Bool {
-  @was.is_pressed and not @was.is_owed() and @now.is_pressed and not @now.is_owed()
+  @was.is_pressed
+    and not @was.is_deferred
+    and (@was.pending is not some(pending) or pending.is_low == true)
+    and @reading.levels is some(levels)
+    and not is_set(levels, @pin)
+    and not is_set(@reading.edges, @pin)
 }
 
 spec fn KeyScan.stayed_unsettled(self) -> Bool {
@@ -65,7 +72,10 @@ pub spec fn due_at(event: Event, hold: Hold, timing: Timing) -> Duration? {
 }
 
 spec fn KeyScan.has_reached(self, event: Event) -> Bool {
-  @stayed_held() and due_at(event, @before.hold, @timing) is some(due) and @after.hold.time >= due
+  @now.is_pressed
+    and not @now.is_owed()
+    and due_at(event, @before.hold, @timing) is some(due)
+    and @after.hold.time >= due
 }
 
 // Whether the scan has to give this timed event of its key.

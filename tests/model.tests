@@ -101,6 +101,8 @@ data Entry {
   succeeded: Bool,
   is_pressed: Bool,
   is_settled: Bool,
+  is_low: Bool = false,    // It read the pin low.
+  has_edge: Bool = false,  // It found or counted an edge.
   events: List<Event>,
 }
 
@@ -130,12 +132,13 @@ fn Model.switch(edit self, at: Duration) {
   @entries.push(Entry { began: at, succeeded: false, is_pressed, is_settled: true, events: [] })
 }
 
-// The time between the neighboring successful scans from `first` to `last` that both `count`.
-fn Model.time(self, first: Int, last: Int, count: fn(Entry) -> Bool) -> Duration {
+// The time between the neighboring successful scans from `first` to `last` that `count`.
+fn Model.time(self, first: Int, last: Int, count: fn(Entry, Entry) -> Bool) -> Duration {
   var time = 0s
   for at in first..last {
-    if @entries[at..at + 2].all(entry => entry.succeeded and count(entry)) {
-      time += @entries[at + 1].began - @entries[at].began
+    (earlier, later) = (@entries[at], @entries[at + 1])
+    if earlier.succeeded and later.succeeded and count(earlier, later) {
+      time += later.began - earlier.began
     }
   }
 
@@ -149,7 +152,9 @@ fn Model.latest(self, event: Event, since: Int = 0) -> Int? {
 }
 
 fn Model.held_since(self, first: Int) -> Duration {
-  @time(first, @entries.size - 1, entry => entry.is_pressed and entry.is_settled)
+  @time(first, @entries.size - 1, (earlier, later) => {
+    earlier.is_pressed and earlier.is_low and later.is_low and not later.has_edge
+  })
 }
 
 fn Model.press(self) -> Int? {
@@ -220,12 +225,17 @@ fn Model.add(edit self, scan: Scan) -> Event? {
     is_pressed: events.has(:pressed(@pin))
       or (@press() is not none and not events.has(:released(@pin))),
     is_settled: not events.is_empty() or (was_settled and not has_moved and not is_counted),
+    is_low: not level,
+    has_edge: has_moved or is_counted,
     events,
   })
 
   if plain is none { return none }
   last = @entries.size - 1
-  unsettled = @time(@unsettled_from(), last, entry => not entry.is_settled)
+  unsettled = @time(@unsettled_from(), last, (earlier, later) => {
+    not earlier.is_settled and not later.is_settled
+  })
+
   event = if has_moved
       and not @is_chattering()
       and @settings.chatter_time is some(time)

@@ -77,6 +77,27 @@ test "a jammed key with a poor contact gets its long press, and is reported stuc
   expect run_poor_contact(settings) == (plain + timed).sorted_by(((at, _)) => at)
 }
 
+type Gap = Int where 1 <= it <= 70
+
+test "however a jammed key glitches, it's reported stuck or chattering" (
+  gaps: List<Gap>,
+  last: Gap,
+) {
+  var bench = Bench(), at = 130
+  bench.fake.press(3, after: 100ms)
+  while at < 4000 {
+    for gap in gaps + [last] {
+      at += gap
+      bench.fake.release(3, after: at * 1ms)
+      bench.fake.press(3, after: at * 1ms + 500us)
+    }
+  }
+
+  // It blips within each chatter time or so, and each blip follows a debounce time of being held.
+  events = bench.run(4000, Settings { ..settings, stuck_time: 250ms })
+  expect events.any(((_, event)) => event is :stuck(3) | :chattering(3))
+}
+
 test "a scan gives its presses before its long presses" {
   var bench = Bench()
   bench.hold(3, 100, 700)
