@@ -28,7 +28,7 @@ still gives nothing while it's off. Is each of these what you want?
    works again and its pin keeps still, so no tap in that outage goes unmentioned.
 7. On a bus with no faults and no outages, riding them out costs only the mask's write each second.
 8. A long press, a repeat or a stuck report comes only between a key's press and its release, from a
-   scan that read its pin low and still, and never before its time.
+   scan that read its pin low and leaves it settled, and never before its time.
 9. A dead bus never makes a key chattering or stuck.
 10. With long presses, repeats, stuck keys and chatter turned off, they change no event or transfer.
 11. A key that's off gives no event, and once the mask has been written it causes no scan.
@@ -39,6 +39,7 @@ still gives nothing while it's off. Is each of these what you want?
 15. If the bus works and its transfers take a steady time, a key that's held still is pressed, and
     then released, with any deadline on each poll that's longer than three transfers.
 16. With no deadline, no scan is put off.
+17. Held time never includes a stretch between two scans in which the pin was seen to move.
 
 ## Other rules
 
@@ -63,9 +64,12 @@ still gives nothing while it's off. Is each of these what you want?
   rest. Those that it first saw at rest in the same scan are in the order of their pins. The scan's
   other events follow, in the order of their pins.
 - A key is unsettled from the scan that finds or counts an edge until its press, release or blip.
-  Held time and unsettled time grow from the start of one successful scan to the start of the next,
-  if both left the key pressed and settled, or both left it unsettled. A scan starts before it writes
-  the mask. Any failed scan between them, even a canceled one, pauses both. A failed wait doesn't.
+- Held time and unsettled time grow from the start of one successful scan to the start of the next.
+  A scan starts before it writes the mask. Any failed scan between them pauses both. A failed wait
+  doesn't.
+- Held time grows if the first scan left the key on and pressed, both read its pin low, and the second
+  neither found nor counted an edge. Unsettled time grows if both left the key unsettled. So both grow
+  in the wait before a blip.
 - Held time starts from zero at each press, and unsettled time goes back to zero when the key settles.
 - A long press comes once in a press, when the held time reaches its time, unless the key repeats.
 - A key first repeats when its held time reaches the delay, and then whenever that has grown by the

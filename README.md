@@ -121,13 +121,20 @@ A key is *unsettled* from the scan that finds an edge, or counts one for a faile
 press, release or blip. Two times grow from the start of one successful scan to the start of the
 next, if none failed between them:
 
-- **Held time** grows if both scans left the key pressed and settled. It starts from zero at the
-  press. A blip or an outage pauses it.
+- **Held time** grows if the first scan left the key on and pressed, both read its pin low, and the
+  second neither found nor counted an edge. So the wait before a blip counts, and a jammed key with a
+  poor contact is still reported stuck. It starts from zero at the press.
 - **Unsettled time** grows if both left the key unsettled. It goes back to zero when the key settles.
 
-A scan gives its presses, releases and blips first, and then its timed events in the order of their
-pins. `next_scan` allows for the next long press, repeat or stuck report, so they come on time
-whatever the poll interval. No extra scan is made for chatter.
+A long press, a repeat or a stuck report comes only from a scan that leaves the key pressed and
+settled, which may be the one that gives its blip. A scan gives its presses, releases and blips first,
+and then its timed events in the order of their pins. `next_scan` allows for a settled key's next long
+press, repeat or stuck report, so a steady hold gets them on time whatever the poll interval. No extra
+scan is made for chatter.
+
+**A glitch or a failed transfer costs the held time since the last scan,** which can be as much as the
+poll interval. With a long one, that can lose a long press: if it's 10 s, a glitch 0.9 s into a 1.5 s
+hold leaves too little for a long press of 1 s. Keep the poll interval well under your timed settings.
 
 **Two ordinary edges look like chatter to a caller who leaves the chatter time between scans.** So
 can just one, if it comes between a scan's two reads, or while a bus that keeps failing has left the
@@ -276,6 +283,8 @@ from the expander.
 - **Timed events come exactly when they're due.** Each `scan` keeps the held and unsettled times as
   described above, and returns a timed event exactly when their table calls for it. One whose setting
   is off never comes. `is_stuck` and `is_chattering` are true for as long as the table of calls says.
+- **A pressed key's held time is the time that its pin was seen to stay low.** It grows from one scan
+  to the next exactly when the key was on for both, both read it low, and the second had no edge.
 - **Nothing repeats once the finger has lifted, or on a dead bus.** A long press, a repeat or a stuck
   report comes only between a key's press and its release, from a scan that read its pin low and
   with no edge. A failed scan adds to neither time, and makes no key stuck or chattering.
@@ -321,6 +330,7 @@ uneven transfers. Nothing has run on real hardware.
 - That keys are heard when each poll has a deadline, and which scans are put off for one.
 - That the interrupts come back after an outage that no transfer met.
 - That `poll` gives the timed events on time, and doesn't go on just because a key is held.
+- That a jammed key is reported stuck or chattering, however it glitches.
 - That the timed events change no other event, and bring a scan forward only for a long press, a
   repeat or a stuck report. With their settings off, nothing changes.
 - That a key that's off causes no scan, and that another key's events are the same whether or not

@@ -142,6 +142,33 @@ pub proof fn add_reading(keypad: Keypad, readings: [Reading], watches: [Watch], 
   }
 }
 
+// The key was on for the last two readings, and its pin was seen to stay low from one to the other.
+pub spec fn stayed_low(readings: [Reading], watch: Watch, on: u16, pin: Pin) -> Bool {
+  is_set(on, pin)
+    and watch.first <= readings.size - 2
+    and kept_level(readings, pin, true, readings.size - 2)
+}
+
+// A pressed key's state says whether the last reading saw its pin low.
+pub proof fn add_levels(keypad: Keypad, readings: [Reading], watches: [Watch], reading: Reading) {
+  require watches.size == 16
+  require every pin: Pin {
+    explains(readings, watches[pin], keypad.on, pin, keypad.keys[pin])
+  }
+
+  claim every pin: Pin {
+    key = keypad.keys[pin]
+    if key.is_pressed and reading.levels is some(levels) {
+      stayed_low(readings + [reading], watches[pin], keypad.on, pin)
+        == (readings.last()?.levels is not none
+          and not key.is_deferred
+          and (key.pending is not some(pending) or pending.is_low == true)
+          and not is_set(levels, pin)
+          and not is_set(reading.edges, pin))
+    }
+  }
+}
+
 // If a key that's on has kept a level since reading `first`, it has settled at that level unless it
 // has been pending since then or longer.
 pub proof fn is_in_line(keypad: Keypad, readings: [Reading], watches: [Watch], first: Int) {

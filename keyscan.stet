@@ -584,14 +584,11 @@ pub fn Scanner.scan(edit self) -> List<Event> fails ScanError uses Clock, Expand
 
   // By the readings alone: a pressed key's held time grows by the time since the scan before, just
   // if it was on for both, and its pin was seen to stay low from one to the other.
-  spec previous = old @readings.size - 1
   claim if succeeds {
     every pin: Pin {
       if @is_pressed(pin) {
         has_stayed_low = (old self).is_pressed(pin)
-          and is_set(@keypad.on, pin)
-          and @watches[pin].first <= previous
-          and kept_level(@readings, pin, true, previous)
+          and history.stayed_low(@readings, @watches[pin], @keypad.on, pin)
 
         @held_time(pin)
           == (old self).held_time(pin)
@@ -712,6 +709,7 @@ pub fn Scanner.scan(edit self) -> List<Event> fails ScanError uses Clock, Expand
   (capture, error) = if needs_mask { set_up_and_read(@keypad.on) } else { read_registers() }
   prove error is none or capture.reading.levels is none
   proof history.add_reading(@keypad, @readings, @watches, capture.reading)
+  proof history.add_levels(@keypad, @readings, @watches, capture.reading)
   @readings = proof_only(@readings + [capture.reading])
   keys_before = @keypad.keys
   reading = capture.reading
@@ -754,6 +752,12 @@ pub fn Scanner.scan(edit self) -> List<Event> fails ScanError uses Clock, Expand
   prove every pin: Pin {
     (events + timed).has(:released(pin)) == (keys_before[pin].is_pressed and not @is_pressed(pin))
       and (events + timed).has(:stuck(pin)) == timed.has(:stuck(pin))
+  }
+
+  // Only the first list settles keys, and only the second reports chatter.
+  prove every pin: Pin {
+    keypad.has_event(pin, events + timed) == keypad.has_event(pin, events)
+      and (events + timed).has(:chattering(pin)) == timed.has(:chattering(pin))
   }
 
   events + timed

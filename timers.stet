@@ -46,9 +46,8 @@ fn Hold.time_to_next(self, pin: Pin, timing: Timing) -> Duration? {
   (try sooner(@next_action(pin, timing), timing.stuck)) - @time
 }
 
-// Adds to the held time, and returns the event that's then due.
-fn Hold.grow(edit self, elapsed: Duration, pin: Pin, timing: Timing) -> Event? {
-  @time += elapsed
+// Returns the event that's due at this held time, and notes that it has been given.
+fn Hold.give(edit self, pin: Pin, timing: Timing) -> Event? {
   if @is_stuck { return none }
   if has_reached(@time, timing.stuck) {
     @is_stuck = true
@@ -92,15 +91,25 @@ fn Change.has_moved(self) -> Bool {
   @sample.has_edge or (@was.pending?.is_low is some(was_low) and @sample.is_low != was_low)
 }
 
+// Whether a pressed key's pin was seen to stay low since the scan before, settled or not.
+fn Change.has_stayed_down(self) -> Bool {
+  @was.is_pressed
+    and not @was.is_deferred
+    and (@was.pending is none or @was.pending?.is_low == true)
+    and @sample.is_low == true
+    and not @sample.has_edge
+}
+
 data Tick { timer: Timer, event: Event? }
 
 // Returns the timer as it is after a successful scan, and what to report of it.
 fn Timer.step(self, change: Change, pin: Pin, timing: Timing) -> Tick {
   Change { was, now, elapsed, .. } = change
   var hold = if now.is_pressed { @hold } else { Hold {} }
+  if now.is_pressed and change.has_stayed_down() { hold.time += elapsed }
   var unrest = if now.pending is not none { @unrest } else { Unrest {} }
-  event = if is_held(was) and is_held(now) {
-    hold.grow(elapsed, pin, timing)
+  event = if is_held(now) {
+    hold.give(pin, timing)
   } else if was.pending is not none and now.pending is not none {
     unrest.grow(change, pin, timing)
   } else {

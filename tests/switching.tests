@@ -150,10 +150,9 @@ test "a key that's held while it's turned off and on isn't pressed twice, and it
   var bench = Bench()
   bench.hold(3, 100, 1400)
 
-  // It's held from the scan at 122 to the one at 302, and again from the one at 929. The timer's
-  // scan at 1399 finds its release.
+  // It's held from the scan at 122 to the one at 302, and again from the one at 906.
   expect bench.run([(304, key_5), (906, both)], 2000, long_presses)
-    == [(124, :pressed(3)), (931, :blip(3)), (1251, :long_press(3)), (1423, :released(3))]
+    == [(124, :pressed(3)), (931, :blip(3)), (1228, :long_press(3)), (1424, :released(3))]
 
   expect bench.scans.filter(at => 304 <= at <= 906)
     == List.filled_by(21, at => 304 + at * 30) + [906]

@@ -55,6 +55,16 @@ test "a blip costs only the held time since the last scan" {
     == [(124, :pressed(3)), (334, :blip(3)), (632, :long_press(3)), (824, :released(3))]
 }
 
+test "with a long poll interval, that can lose a long press" {
+  var bench = Bench()
+  bench.hold(3, 100, 1600)
+  bench.fake.release(3, after: 1000ms)
+  bench.fake.press(3, after: 1000.5ms)
+  poll_interval = each(30ms, 10s)
+  events = bench.run(2000, Settings { pins: settings.pins, long_press_time: 1s, poll_interval })
+  expect events.any(((_, event)) => event == :long_press(3)) == (poll_interval == 30ms)
+}
+
 // The key goes down at 100, and then opens for 0.5 ms every 40 ms.
 fn run_poor_contact(chosen: Settings) -> List<(Int, Event)> {
   var bench = Bench()
@@ -135,7 +145,7 @@ test "a scan that's cut short unsettles each key and pauses its held time, and a
 
   expect bench.poll_until(edit scanner, 2000)
     == if is_in_scan {
-      [(212, :blip(3)), (212, :blip(5)), (682, :long_press(3)), (724, :released(3))]
+      [(212, :blip(3)), (212, :blip(5)), (659, :long_press(3)), (724, :released(3))]
     } else {
       [(624, :long_press(3)), (724, :released(3))]
     }
