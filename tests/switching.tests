@@ -1,7 +1,7 @@
 // Turning keys off and on, to the millisecond. Times are in ms from the first poll, pins 3 and 5
 // have keys, and each transfer takes 1 ms. So a write of the mask lands 1 ms after it begins.
 
-import keyscan { Event, Expander, Pin, Repeat, Scanner, Settings }
+import keyscan { Event, Expander, Pin, PositiveTime, Repeat, Scanner, Settings }
 import tasks
 import ./bench { Bench }
 
@@ -146,16 +146,51 @@ test "a key that's turned off while it's pressed is released only once it's back
     == [(331, :released(3)), (424, :pressed(3)), (524, :released(3))]
 }
 
-test "a key that's held while it's turned off and on isn't pressed twice, and its held time pauses" {
+test "a key that's held while it's turned off and on isn't pressed twice, and is timed afresh" {
   var bench = Bench()
-  bench.hold(3, 100, 1400)
+  bench.hold(3, 100, 1500)
 
-  // It's held from the scan at 122 to the one at 302, and again from the one at 906.
+  // Its held time counts from the scan at 906.
   expect bench.run([(304, key_5), (906, both)], 2000, long_presses)
-    == [(124, :pressed(3)), (931, :blip(3)), (1228, :long_press(3)), (1424, :released(3))]
+    == [(124, :pressed(3)), (931, :blip(3)), (1408, :long_press(3)), (1524, :released(3))]
 
   expect bench.scans.filter(at => 304 <= at <= 906)
     == List.filled_by(21, at => 304 + at * 30) + [906]
+}
+
+// Key 3 is turned off in a press and lifted, and goes down again just before it's turned on.
+fn run_second_touch(until: Int, long_press_time: PositiveTime) -> List<(Int, Event)> {
+  var bench = Bench()
+  bench.hold(3, 100, 700)
+  bench.hold(3, 30_000, until)
+  bench.run([(574, key_5), (30_006, both)], 31_000, Settings { ..settings, long_press_time })
+}
+
+test "a short tap isn't a long press because its key was turned off in an earlier press" {
+  expect run_second_touch(30_200, 500ms)
+    == [(124, :pressed(3)), (30_031, :blip(3)), (30_224, :released(3))]
+}
+
+test "a long hold then is, unless the earlier press had its long press" {
+  expect run_second_touch(30_800, 500ms)
+    == [(124, :pressed(3)), (30_031, :blip(3)), (30_508, :long_press(3)), (30_824, :released(3))]
+  expect run_second_touch(30_800, 300ms)
+    == [(124, :pressed(3)), (424, :long_press(3)), (30_031, :blip(3)), (30_824, :released(3))]
+}
+
+test "a repeating key waits for its delay again when it's turned back on" {
+  var bench = Bench()
+  repeat = Repeat { pins: key_3, delay: 300ms, interval: 100ms }
+  bench.hold(3, 100, 1500)
+  expect bench.run([(554, key_5), (1006, both)], 2000, Settings { ..settings, repeat }) == [
+    (124, :pressed(3)),
+    (424, :repeat(3)),
+    (524, :repeat(3)),
+    (1031, :blip(3)),
+    (1308, :repeat(3)),
+    (1408, :repeat(3)),
+    (1524, :released(3)),
+  ]
 }
 
 test "a key that's unsettled when it's turned off keeps its edge, but not its debounce time" {
