@@ -264,6 +264,19 @@ pub fn Scanner.set_keys_on(edit self, pins: u16) uses nothing {
     }
   }
 
+  // The finger on it may be a new one, so it has no held time, and any repeat waits for its delay.
+  claim every pin: Pin {
+    if is_set(@keypad.on, pin) and not is_set(old @keypad.on, pin) {
+      @held_time(pin) == 0s
+        and if @due_at(:repeat(pin)) is some(due) { due == @timers.timing.repeat?.delay }
+    }
+  }
+
+  // No key gains a second long press, or loses one that it has to come.
+  claim every pin: Pin {
+    @due_at(:long_press(pin)) == (old self).due_at(:long_press(pin))
+  }
+
   if (pins & @keypad.wired) == @keypad.on { return }
   @watches = proof_only(
     range_list(0, 16).map(pin => if is_set(@keypad.on, pin) {
@@ -787,6 +800,10 @@ spec fn has_read_low_and_still(pin: Pin) -> Bool {
 spec fn Scanner.is_pending(self, pin: Pin) -> Bool { @keypad.keys[pin].is_owed() }
 
 spec fn Scanner.held_time(self, pin: Pin) -> Duration { @timers.keys[pin].hold.time }
+
+spec fn Scanner.due_at(self, event: Event) -> Duration? {
+  timed_rules.due_at(event, @timers.keys[event.pin()].hold, @timers.timing)
+}
 
 spec fn Scanner.is_settled(self, pin: Pin, is_low: Bool) -> Bool {
   @is_pressed(pin) == is_low and not @is_pending(pin)

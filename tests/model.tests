@@ -115,6 +115,7 @@ data Model {
   is_on: Bool = true,
   is_owed: Bool = false,  // Its first scan once it's on counts an edge.
   is_in_outage: Bool = false,
+  first_on: Int = 0,  // The first entry since the key was last turned on.
 }
 
 // Turns the key off or on. To its two times, being off is like a failed scan that leaves it
@@ -123,6 +124,7 @@ fn Model.switch(edit self, at: Duration) {
   @is_on = not @is_on
   if @is_on {
     if @is_in_outage { @is_owed = true }
+    @first_on = @entries.size
     return
   }
 
@@ -177,13 +179,14 @@ fn Model.coming(self) -> List<(Event, Duration)> {
   press = @press() else return []
   if @is_stuck() or @is_owed or @unsettled_from() < @entries.size { return [] }
   var coming = List<(Event, Duration)>()
-  held = @held_since(press)
+  first = max(press, @first_on)
+  held = @held_since(first)
   if @settings.stuck_time is some(time) { coming.push((:stuck(@pin), time - held)) }
   if @settings.repeat is some(repeat) and (repeat.pins >> @pin) % 2 == 1 {
     coming.push(
       (
         :repeat(@pin),
-        match @latest(:repeat(@pin), press) {
+        match @latest(:repeat(@pin), first) {
           some(last) => repeat.interval - @held_since(last)
           none => repeat.delay - held
         },

@@ -145,11 +145,9 @@ fn Run.was_watched(self, pin: Pin, time: MonotonicTime) -> Bool {
   )
 }
 
-// The key was on for the whole debounce time before `captured`.
-fn Run.was_on_before(self, pin: Pin, captured: MonotonicTime) -> Bool {
-  @breaks.all(
-    each => each.pin != pin or each.until <= captured - @settings.debounce or each.from >= captured
-  )
+// The key was on for the whole of `time` before `captured`.
+fn Run.was_on_for(self, pin: Pin, time: Duration, captured: MonotonicTime) -> Bool {
+  @breaks.all(each => each.pin != pin or each.until <= captured - time or each.from >= captured)
 }
 
 fn script_pins(edit fake: FakeExpander, script: Script) -> List<Stretch> {
@@ -305,7 +303,7 @@ fn Run.expect_rules(self) {
 
     // When the capture was read, the key had been on and its pin had held the reported level for
     // the debounce time. So a tap while it was off is never a press.
-    expect @was_on_before(pin, captured)
+    expect @was_on_for(pin, @settings.debounce, captured)
     expect @stretches.any(
       stretch => stretch.pin == pin
         and stretch.is_low == is_pressed[pin]
@@ -394,7 +392,7 @@ fn Times.settings(self) -> Settings {
 }
 
 // The report came in a press, while the finger was still on the key, and at least `time` after the
-// scanner could first have known of that press.
+// scanner could first have known of that press, and after the key was last turned on.
 fn Run.expect_held(self, index: Int, time: Duration) {
   Report { event, captured, .. } = @reports[index]
   pin = event.pin()
@@ -407,7 +405,7 @@ fn Run.expect_held(self, index: Int, time: Duration) {
   expect captured - closed >= @settings.debounce + time
 
   stretch = @stretch_at(pin, captured)
-  expect @was_on_before(pin, captured)
+  expect @was_on_for(pin, max(@settings.debounce, time), captured)
   expect stretch.is_low and captured - stretch.from >= @settings.debounce
   expect @failures.all(failed => failed >= captured or captured - failed >= @settings.debounce)
 }
