@@ -2,18 +2,7 @@
 
 ## Open questions about the spec
 
-The ticket says that a key that's turned back on "starts as every key does at the first scan". In
-three cases that would break a rule below which the ticket doesn't name, so the rule was kept. The key
-still gives nothing while it's off. Is each of these what you want?
-
-- **It was pressed when it was turned off.** Starting as released would give two presses in a row
-  (rule 3), and a made-up release would break rule 2. So it stays pressed. Once it's back on, it gets
-  its release, or a blip in place of a second press if it's down.
-- **It was unsettled when it was turned off.** Forgetting that would lose an edge that was read
-  (rule 1). So once it's back on, it gets a press, a release or a blip.
-- **It's turned on after a failed transfer, before any scan has succeeded.** The outage may not be
-  over, and could hide a tap of a key that's now on (rule 6). So it gets a press, a release or a blip
-  with the other keys.
+None.
 
 ## Rules that must always hold
 
@@ -39,7 +28,8 @@ still gives nothing while it's off. Is each of these what you want?
 15. If the bus works and its transfers take a steady time, a key that's held still is pressed, and
     then released, with any deadline on each poll that's longer than three transfers.
 16. With no deadline, no scan is put off.
-17. Held time never includes a stretch between two scans in which the pin was seen to move.
+17. Held time never includes a stretch between two scans in which the pin was seen to move, or any
+    time before the key was last turned on.
 
 ## Other rules
 
@@ -49,10 +39,16 @@ still gives nothing while it's off. Is each of these what you want?
   are dropped. That touches no register and can't fail. Giving the same keys again changes nothing.
 - An edge that's read while its key is off is dropped, even if the pin moved before it was turned off.
   One that's still in the capture when the key is back on is reported like any other.
-- A key that's turned back on starts as at the first scan, apart from the three cases at the top. Its
+- A key that's turned back on starts as at the first scan, apart from the next three cases. Its
   debounce time always starts again, even if no scan was made while it was off.
+- One that was pressed when it was turned off stays pressed. Once it's back on, it gets its release,
+  or a blip in place of a second press if it's down.
+- One that was unsettled when it was turned off gets a press, a release or a blip once it's back on.
+- One that's turned on after a failed transfer, before any scan has succeeded, gets a press, a release
+  or a blip with the other keys.
 - Turning a key off ends its unsettled time and its chattering. If it's pressed, its press goes on: it
-  stays stuck if it was, and its held time is paused until it has settled after being turned on.
+  stays stuck if it was, and gets no second long press or stuck report. When it's back on, its held
+  time starts from zero, and a repeat waits for the delay again.
 - After the keys that are on change, the next scan is due at once, unless the last one failed, when
   the retry keeps its time. With every key off, the timer's scans go on.
 - A tap that no scan confirmed is a blip, and never a press. The default poll interval is 30 ms, so

@@ -123,7 +123,8 @@ next, if none failed between them:
 
 - **Held time** grows if the first scan left the key on and pressed, both read its pin low, and the
   second neither found nor counted an edge. So the wait before a blip counts, and a jammed key with a
-  poor contact is still reported stuck. It starts from zero at the press.
+  poor contact is still reported stuck. It starts from zero at the press, and when the key is turned
+  back on.
 - **Unsettled time** grows if both left the key unsettled. It goes back to zero when the key settles.
 
 A long press, a repeat or a stuck report comes only from a scan that leaves the key pressed and
@@ -184,7 +185,7 @@ cases. Each gets its event once it's on, and its pin has kept still for the debo
 
 | The key | What it gets |
 |-|-|
-| Was pressed when it was turned off | Its release, or a blip if it's down. Until then it stays pressed, and stuck if it was, and its held time is paused. |
+| Was pressed when it was turned off | Its release, or a blip if it's down. It stays pressed until its release, and stuck if it was. Its held time starts from zero, and a repeat waits for `delay` again. A long press or stuck report that it has had doesn't come again. |
 | Was unsettled when it was turned off | A press, a release or a blip. Its unsettled time starts from zero. |
 | Is turned on after a failed transfer, before any scan has succeeded | A press, a release or a blip, as the other keys do. |
 
@@ -275,6 +276,8 @@ from the expander.
 - **A tap that begins and ends while its key is off is never a press.** A key that's turned back on
   starts afresh, apart from the three cases above, and its debounce time always starts again. A
   released key that went down while it was off is still pressed if it then stays down for that time.
+- **Held time never includes any from before a key was last turned on.** A repeat then waits for its
+  delay again, and a long press or stuck report that the key has had doesn't come again in that press.
 - **Turning one key off or on leaves the others alone.** They keep their edges, and their debounce,
   held and unsettled times.
 - **A scan gives keys in the order in which they were seen to come to rest.** Keys that were first
@@ -335,7 +338,6 @@ uneven transfers. Nothing has run on real hardware.
   repeat or a stuck report. With their settings off, nothing changes.
 - That a key that's off causes no scan, and that another key's events are the same whether or not
   it's turned off and on.
-- That a pressed key keeps its held time when it's turned off and on.
 - How soon events come, and their order from one scan to the next.
 - The fake itself: its waveforms to the millisecond, its interrupts, its faults and its outages.
 

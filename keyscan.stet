@@ -208,7 +208,8 @@ pub fn Scanner.keys_on(self) -> u16 { @keypad.on }
 //
 // A key that's turned back on starts as it did at the first scan, unless it was pressed or
 // unsettled when it was turned off, or the bus is failing. Then it's owed a press, a release or a
-// blip, and gets that once its pin has kept still for the debounce time.
+// blip, and gets that once its pin has kept still for the debounce time. Its held time always
+// starts from zero.
 pub fn Scanner.set_keys_on(edit self, pins: u16) uses nothing {
   claim @keys_on() == (pins & old @keypad.wired)
 
@@ -285,8 +286,9 @@ pub fn Scanner.set_keys_on(edit self, pins: u16) uses nothing {
       Watch { first: @readings.size }
     })
   )
+  was_on = @keypad.on
   @keypad.set_on(pins, @is_in_outage)
-  @timers.set_on(@keypad.on)
+  @timers.restart(was_on ^ @keypad.on)
   @mask_written = none
 
   // After a failure, the retry keeps its time.

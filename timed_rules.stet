@@ -21,7 +21,8 @@ pub data KeyScan {
 // Only a pressed key has a held time or is stuck, and only an unsettled one has an unsettled time
 // or is chattering. So each starts afresh with the next press or edge.
 pub spec fn fits(timer: Timer, key: Key) -> Bool {
-  (key.is_pressed or timer.hold == Hold { time: 0s, last_given: none, is_stuck: false })
+  (key.is_pressed
+      or timer.hold == Hold { time: 0s, last_repeat: none, has_long_press: false, is_stuck: false })
     and (key.pending is not none or timer.unrest == Unrest { time: 0s, is_chattering: false })
 }
 
@@ -62,8 +63,8 @@ pub spec fn due_at(event: Event, hold: Hold, timing: Timing) -> Duration? {
   repeats = timing.repeat is some(repeat) and is_set(repeat.pins, event.pin())
   match event {
     :stuck(_) => timing.stuck
-    :long_press(_) if not repeats and hold.last_given is none => timing.long_press
-    :repeat(_) if repeats => match hold.last_given {
+    :long_press(_) if not repeats and not hold.has_long_press => timing.long_press
+    :repeat(_) if repeats => match hold.last_repeat {
       none => (try timing.repeat).delay
       some(last) => last + (try timing.repeat).interval
     }
@@ -96,12 +97,12 @@ pub spec fn KeyScan.gives(self, event: Event) -> Bool {
 pub spec fn KeyScan.keeps_time(self) -> Bool {
   (hold, unrest) = (@before.hold, @before.unrest)
   held = if @stayed_held() { hold.time + @elapsed } else { hold.time }
-  has_acted = @gives(:long_press(@pin)) or @gives(:repeat(@pin))
   fits(@after, @now)
     and (not @now.is_pressed
       or @after.hold == Hold {
         time: held,
-        last_given: if has_acted { held } else { hold.last_given },
+        last_repeat: if @gives(:repeat(@pin)) { held } else { hold.last_repeat },
+        has_long_press: hold.has_long_press or @gives(:long_press(@pin)),
         is_stuck: hold.is_stuck or @gives(:stuck(@pin)),
       })
     and (@now.pending is none

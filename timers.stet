@@ -26,7 +26,8 @@ fn Timing.repeat_of(self, pin: Pin) -> Repeat? {
 // A key's present press. `time` leaves out any part of it that the scanner can't vouch for.
 pub data Hold {
   time: Duration = 0s,
-  last_given: Duration? = none,  // What `time` was at the long press, or the latest repeat.
+  last_repeat: Duration? = none,  // What `time` was at the latest repeat.
+  has_long_press: Bool = false,
   is_stuck: Bool = false,
 }
 
@@ -34,10 +35,10 @@ pub data Hold {
 fn Hold.next_action(self, pin: Pin, timing: Timing) -> Duration? {
   if timing.repeat_of(pin) is some(repeat) {
     // Counting from when the last was given, and not from when it was due, rules out a burst.
-    return if @last_given is some(last) { last + repeat.interval } else { repeat.delay }
+    return if @last_repeat is some(last) { last + repeat.interval } else { repeat.delay }
   }
 
-  if @last_given is none { timing.long_press } else { none }
+  if @has_long_press { none } else { timing.long_press }
 }
 
 // How much longer the key has to be held for its next event, if it has one to come.
@@ -55,8 +56,13 @@ fn Hold.give(edit self, pin: Pin, timing: Timing) -> Event? {
   }
 
   if not has_reached(@time, @next_action(pin, timing)) { return none }
-  @last_given = @time
-  if timing.repeat_of(pin) is none { :long_press(pin) } else { :repeat(pin) }
+  if timing.repeat_of(pin) is none {
+    @has_long_press = true
+    return :long_press(pin)
+  }
+
+  @last_repeat = @time
+  :repeat(pin)
 }
 
 fn has_reached(time: Duration, due: Duration?) -> Bool { due is some(limit) and time >= limit }
@@ -80,6 +86,10 @@ fn Unrest.grow(edit self, change: Change, pin: Pin, timing: Timing) -> Event? {
 }
 
 pub data Timer { hold: Hold = Hold {}, unrest: Unrest = Unrest {} }
+
+fn Timer.restarted(self) -> Timer {
+  Timer { hold: Hold { ..@hold, time: 0s, last_repeat: none } }
+}
 
 // What a successful scan did to one key. `elapsed` is the time since the scan before it began, or
 // zero if that one failed.
@@ -123,16 +133,16 @@ pub type Timers { pub readonly timing: Timing, pub readonly keys: [Timer; pin_co
 
 pub fn Timers.new(timing: Timing) -> Timers { Timers { timing, keys: [Timer {}; pin_count] } }
 
-// Ends the unsettled time of each key that's off. A press goes on, so its hold is kept.
-pub fn Timers.set_on(edit self, pins: u16) {
+// Starts the times of these keys again. A press goes on, so it gets no second long press or stuck
+// report.
+pub fn Timers.restart(edit self, pins: u16) {
   claim @timing == old @timing
   claim every pin: Pin {
-    @keys[pin]
-      == if has_pin(pins, pin) { old @keys[pin] } else { Timer { hold: old @keys[pin].hold } }
+    @keys[pin] == if has_pin(pins, pin) { (old @keys[pin]).restarted() } else { old @keys[pin] }
   }
 
   for pin in 0..pin_count {
-    if not has_pin(pins, pin) { @keys[pin].unrest = Unrest {} }
+    if has_pin(pins, pin) { @keys[pin] = @keys[pin].restarted() }
   }
 }
 
