@@ -57,3 +57,15 @@ test "after three wrong codes, even the right one does nothing for 30 seconds" {
   wait_for_code(edit scanner, edit door)
   expect 32.8s < Clock.monotonic() - start < 33s
 }
+
+test "a visitor who tries the right code every 10 seconds gets in once the 30 are over" {
+  var door = Door("2580"), scanner = Scanner()
+  start = Clock.monotonic()
+  _ = Expander.tap_each(keys("1#2#3#"))
+  for seconds in 5..120 by 10 {
+    for index, pin in keys("2580#") { Expander.tap(pin, after: seconds * 1s + index * 200ms) }
+  }
+
+  tasks.limit_waits(2m, () => wait_for_code(edit scanner, edit door))
+  expect 35.8s < Clock.monotonic() - start < 36s
+}
