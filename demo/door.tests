@@ -1,6 +1,7 @@
 // Tests the door against the package's fake expander, as you would your own keypad logic.
 
 import keyscan { Expander, Scanner, poll_for }
+import sim
 import tasks
 
 with keyscan
@@ -68,4 +69,32 @@ test "a visitor who tries the right code every 10 seconds gets in once the 30 ar
 
   tasks.limit_waits(2m, () => wait_for_code(edit scanner, edit door))
   expect 35.8s < Clock.monotonic() - start < 36s
+}
+
+// The third # is pressed at 900 ms. A touch begins in the 30 seconds from then, and may outlast
+// them.
+type Locked = Int where 900 < it < 30_900
+type Millis = Int where 0 <= it <= 300
+data Touch { pin: Pin, from: Locked, hold: Millis }
+
+test "nothing that's typed in the lockout is entered, counts as a try or makes it longer" (
+  touches: List<Touch>,
+  last_key: Pin,
+  is_right_first: Bool,
+) {
+  sim.set_max_delay(0ms)
+  var door = Door("2580"), scanner = Scanner()
+  _ = Expander.tap_each(keys("1#2#3#"))
+  for Touch { pin, from, hold } in touches { Expander.tap(pin, from * 1ms, hold * 1ms) }
+
+  // The right digits come at the very end, and then a key that's still down when the time is up.
+  for index, pin in keys("2580") { Expander.tap(pin, after: 30_050ms + index * 200ms) }
+  Expander.tap(last_key, after: 30_850ms, hold: 200ms)
+
+  // A key that had been entered would spoil the first try, and one more wrong code would lock it.
+  typed = keys(if is_right_first { "2580#" } else { "1#2#2580#" })
+  for index, pin in typed { Expander.tap(pin, after: 31_250ms + index * 200ms) }
+  last_tap = Clock.monotonic() + 31_250ms + (typed.size - 1) * 200ms
+  tasks.limit_waits(1m, () => wait_for_code(edit scanner, edit door))
+  expect Clock.monotonic() == last_tap + 20ms
 }
