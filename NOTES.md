@@ -99,6 +99,9 @@ None.
   malformed, `poll` fails at once, unless a scan was already due. Then it scans as usual.
 - The debounce time can be zero but not negative, and every other time in the settings has to be
   positive. They needn't be in any order, so a stuck time can be shorter than the long-press time.
+- README.md's lockout turns every key off. Nothing that's typed in its 30 seconds is entered, counts as
+  a try or makes them longer, even a key that's still down at their end. It's over with the first poll
+  to begin after them and succeed.
 - The fake's outage includes its start and not its end, and a transfer fails if it ends in that
   time. Such a transfer counts toward `fail_transfers`. An interrupt that the host had noticed
   before the outage still arrives.

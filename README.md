@@ -147,24 +147,31 @@ Call `set_keys_on` between polls or scans. It doesn't touch the bus, and can't f
 on, and bits for pins with no key are dropped. Here is a lockout for the `Door` in demo/door.stet:
 
 ```stet
-const digits: u16 = 0x2777  // The pins of the keys 0 to 9.
-
-// Returns once the right code is entered. Every third wrong one locks the digits for 30 seconds.
+// Returns once the right code is entered. Every third wrong one locks the keypad for 30 seconds.
 fn wait_for_code(edit scanner: Scanner, edit door: Door) {
-  var is_open = false, wrong_codes = 0, locked_until = MonotonicTime.distant_past()
+  var is_open = false, wrong_codes = 0, locked_until: MonotonicTime? = none
   while not is_open {
     // Giving the same keys again costs nothing, so this can come before every poll.
-    scanner.set_keys_on(if Clock.monotonic() < locked_until { ~digits } else { 0xffff })
-    scanner.poll(event => match door.handle(event) {
-      some(:opened) => is_open = true
-      some(:refused) => {
-        wrong_codes += 1
-        if wrong_codes % 3 == 0 { locked_until = Clock.monotonic() + 30s }
+    is_time_up = locked_until is some(end) and Clock.monotonic() >= end
+    scanner.set_keys_on(if locked_until is none or is_time_up { 0xffff } else { 0 })
+    scanner.poll(event => {
+      if locked_until is not none { return }
+      match door.handle(event) {
+        some(:opened) => is_open = true
+        some(:refused) => {
+          wrong_codes += 1
+          if wrong_codes % 3 == 0 { locked_until = Clock.monotonic() + 30s }
+        }
+        none => {}
       }
-      none => {}
     }) catch :bus_failed {
       _ = tasks.sleep(10ms)
+      continue
     }
+
+    // A key that's still down is pressed by the first poll after it's turned on, so that poll's
+    // events are ignored too.
+    if is_time_up { locked_until = none }
   }
 }
 ```
@@ -338,6 +345,7 @@ uneven transfers. Nothing has run on real hardware.
   repeat or a stuck report. With their settings off, nothing changes.
 - That a key that's off causes no scan, and that another key's events are the same whether or not
   it's turned off and on.
+- The lockout above, whatever is typed during it.
 - How soon events come, and their order from one scan to the next.
 - The fake itself: its waveforms to the millisecond, its interrupts, its faults and its outages.
 

@@ -28,30 +28,37 @@ test "noise on a key doesn't enter its digit" {
 }
 
 // This is the lockout that README.md shows.
-const digits: u16 = 0x2777  // The pins of the keys 0 to 9.
 
-// Returns once the right code is entered. Every third wrong one locks the digits for 30 seconds.
+// Returns once the right code is entered. Every third wrong one locks the keypad for 30 seconds.
 fn wait_for_code(edit scanner: Scanner, edit door: Door) {
-  var is_open = false, wrong_codes = 0, locked_until = MonotonicTime.distant_past()
+  var is_open = false, wrong_codes = 0, locked_until: MonotonicTime? = none
   while not is_open {
     // Giving the same keys again costs nothing, so this can come before every poll.
-    scanner.set_keys_on(if Clock.monotonic() < locked_until { ~digits } else { 0xffff })
-    scanner.poll(event => match door.handle(event) {
-      some(:opened) => is_open = true
-      some(:refused) => {
-        wrong_codes += 1
-        if wrong_codes % 3 == 0 { locked_until = Clock.monotonic() + 30s }
+    is_time_up = locked_until is some(end) and Clock.monotonic() >= end
+    scanner.set_keys_on(if locked_until is none or is_time_up { 0xffff } else { 0 })
+    scanner.poll(event => {
+      if locked_until is not none { return }
+      match door.handle(event) {
+        some(:opened) => is_open = true
+        some(:refused) => {
+          wrong_codes += 1
+          if wrong_codes % 3 == 0 { locked_until = Clock.monotonic() + 30s }
+        }
+        none => {}
       }
-      none => {}
     }) catch :bus_failed {
       _ = tasks.sleep(10ms)
+      continue
     }
+
+    // A key that's still down is pressed by the first poll after it's turned on, so that poll's
+    // events are ignored too.
+    if is_time_up { locked_until = none }
   }
 }
 
 test "after three wrong codes, even the right one does nothing for 30 seconds" {
   var door = Door("2580"), scanner = Scanner()
-  expect digits == keys("0123456789").sum(pin => 1 << pin)
   start = Clock.monotonic()
   _ = Expander.tap_each(keys("1#2#3#2580#"), bounces: 2)
   for index, pin in keys("2580#") { Expander.tap(pin, after: 32s + index * 200ms) }
