@@ -2,7 +2,10 @@
 
 ## Open questions about the spec
 
-None.
+The ticket says that held time never includes a stretch in which the pin was seen to move. Its cases
+also count held time from the start of the scan that found the move, and the pin may have moved just
+after that start, before the scan's reads. The cases were followed, so rule 17 is about the time from
+one scan's reads to the next's. Is that what you want? A glitch can then add up to one scan's length.
 
 ## Rules that must always hold
 
@@ -28,8 +31,8 @@ None.
 15. If the bus works and its transfers take a steady time, a key that's held still is pressed, and
     then released, with any deadline on each poll that's longer than three transfers.
 16. With no deadline, no scan is put off.
-17. Held time never includes a stretch between two scans in which the pin was seen to move, or any
-    time before the key was last turned on.
+17. Held time never includes a stretch between two scans' reads in which the pin was seen to move, or
+    any time before the key was last turned on.
 
 ## Other rules
 

@@ -99,7 +99,8 @@ Each of these can still cut a transfer short. That loses no edge, but every key 
 and a short tap may be one too. **If it happens within every debounce time, no key is ever pressed.**
 
 - **A deadline of three transfers or less.** A scan that writes the mask doesn't fit, and once one has
-  failed, every retry has to write it. Time that you spend under the deadline before the poll counts.
+  failed, every retry has to write it. Time that you spend under the deadline before the poll counts
+  against it, and so does any that your provider takes over a wait of no length.
 - **Uneven transfers.** A scan can be cut short if it takes over twice as long as the last one's reads.
   And after one slow scan, the next can be put off by up to twice that time, though only once.
 - **A cancel,** which `poll` can't see coming. So use a deadline, and not a cancel, to end each poll.
@@ -293,15 +294,16 @@ from the expander.
 - **Timed events come exactly when they're due.** Each `scan` keeps the held and unsettled times as
   described above, and returns a timed event exactly when their table calls for it. One whose setting
   is off never comes. `is_stuck` and `is_chattering` are true for as long as the table of calls says.
-- **A pressed key's held time is the time that its pin was seen to stay low.** It grows from one scan
-  to the next exactly when the key was on for both, both read it low, and the second had no edge.
+- **A pressed key's held time grows just while its pin is seen to stay low.** That's from one scan to
+  the next, if the key was on for both, both read it low, and the second had no edge. It counts from
+  the start of the first, so it can include the moments before that scan's reads.
 - **Nothing repeats once the finger has lifted, or on a dead bus.** A long press, a repeat or a stuck
   report comes only between a key's press and its release, from a scan that read its pin low and
   with no edge. A failed scan adds to neither time, and makes no key stuck or chattering.
 - **A missed interrupt can't put off a scan.** The next one is always due within the poll interval.
   After a successful scan, it's also due as soon as any key could settle, or a settled key could get
   a long press, a repeat or a stuck report. `poll` asks to wait no longer than that for an interrupt.
-  If it puts off a scan for a deadline, that scan is then due at once, and no key has changed.
+  If it puts off a scan for a deadline, that changes no key, and the scan is then due at once.
 - **Bus faults are reported.** `poll` and `scan` fail exactly when a transfer or a wait goes wrong,
   with the error for that fault, or when `poll` puts off a scan. But if a scan was already due, `poll`
   ignores a malformed answer to its wait. A failed scan settles no key.

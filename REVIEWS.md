@@ -1,5 +1,8 @@
 # Reviews
 
+Since these two reviews, the first one's bug and its item 1 have been fixed, and so have the second's
+items 1, 2 and 4. README.md now gives that one's item 3 as a limit. The owner wants the rest as they are.
+
 ## 2027-01-07, of 2decbf0
 
 One bug was found.
