@@ -78,6 +78,18 @@ test "a visitor who tries the right code every 10 seconds gets in once the 30 ar
   expect 35.8s < Clock.monotonic() - start < 36s
 }
 
+test "a lockout whose time ends in an outage still ignores a key that's down when the bus is back" {
+  sim.set_max_delay(0ms)
+  var door = Door("2580"), scanner = Scanner()
+  start = Clock.monotonic()
+  _ = Expander.tap_each(keys("1#2#3#"))
+  Expander.lose_power(after: 30s, length: 3s)
+  Expander.tap(keys("7")[0], after: 30.5s, hold: 3s)
+  for index, pin in keys("2580#") { Expander.tap(pin, after: 34s + index * 200ms) }
+  tasks.limit_waits(1m, () => wait_for_code(edit scanner, edit door))
+  expect Clock.monotonic() - start == 34.82s
+}
+
 // The third # is pressed at 900 ms. A touch begins in the 30 seconds from then, and may outlast
 // them.
 type Locked = Int where 900 < it < 30_900

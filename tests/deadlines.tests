@@ -51,6 +51,13 @@ test "so is an 80 ms tap, whenever it comes, with any deadline longer than three
   }
 }
 
+test "a long press still comes when each poll has a deadline" {
+  var bench = Bench(), scanner = Scanner(Settings { ..settings, long_press_time: 500ms })
+  bench.hold(3, 100, 800)
+  expect bench.poll_briefly(edit scanner, 2000, deadline: 10)
+    == [(124, :pressed(3)), (626, :long_press(3)), (828, :released(3))]
+}
+
 test "a scan that's put off keeps its interrupt, and its poll ends at the deadline or a cancel" {
   var bench = Bench(), scanner = Scanner(Settings { ..settings, poll_interval: 10s })
   bench.hold(3, 9, 100)

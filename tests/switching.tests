@@ -81,6 +81,19 @@ test "an edge that's still in the capture when its key is turned back on is a bl
   expect bench.scan_at(edit scanner, 223) == [:blip(3)] and bench.now() == 225
 }
 
+test "a tap that ended while its key was on is dropped if the key is off at the next scan" {
+  var bench = Bench(), scanner = Scanner(settings), events = List<(Int, Event)>()
+  is_switched = each(false, true)
+  bench.hold(3, 100, 300)
+  for at in [0, 30, 60, 462, 492, 600, 630, 660] {
+    for event in bench.scan_at(edit scanner, at) { events.push((bench.now(), event)) }
+    if is_switched and at == 60 { scanner.set_keys_on(key_5) }
+    if is_switched and at == 492 { scanner.set_keys_on(both) }
+  }
+
+  expect events == if is_switched { [] } else { [(494, :blip(3))] }
+}
+
 test "turning a key off and on doesn't pause another's held time" {
   var bench = Bench()
   bench.hold(5, 100, 800)

@@ -55,6 +55,20 @@ test "a blip costs only the held time since the last scan" {
     == [(124, :pressed(3)), (334, :blip(3)), (632, :long_press(3)), (824, :released(3))]
 }
 
+test "a long press that falls due in the wait before a blip follows it, unless the key is lifted" {
+  var bench = Bench()
+  until = each(800, 625)
+  bench.hold(3, 100, until)
+  bench.fake.release(3, after: 610ms)
+  bench.fake.press(3, after: 610.5ms)
+  expect bench.run(2000, Settings { pins: settings.pins, long_press_time: 500ms })
+    == if until == 800 {
+      [(124, :pressed(3)), (634, :blip(3)), (634, :long_press(3)), (824, :released(3))]
+    } else {
+      [(124, :pressed(3)), (649, :released(3))]
+    }
+}
+
 test "with a long poll interval, that can lose a long press" {
   var bench = Bench()
   bench.hold(3, 100, 1600)
