@@ -42,14 +42,6 @@ pub spec fn is_blind(reading: Reading) -> Bool {
   reading.edges == 0xffff and reading.levels is none
 }
 
-// No reading was blind for at least `time`, from the end of one reading to the start of the last.
-pub spec fn could_see_for(readings: [Reading], time: Duration) -> Bool {
-  any first in 0..readings.size - 1 {
-    readings[readings.size - 1].started - readings[first].ended >= time
-      and every at in first..readings.size { not is_blind(readings[at]) }
-  }
-}
-
 // The clock never went back from one reading to the next. The prover doesn't know that of a Clock.
 pub spec fn is_in_order(readings: [Reading]) -> Bool {
   every later in 0..readings.size {

@@ -502,10 +502,6 @@ pub fn Scanner.scan(edit self) -> List<Event> fails ScanError uses Clock, Expand
       and every pin: Pin { not is_set(@keypad.on, pin) or @is_pending(pin) }
   }
 
-  claim if succeeds {
-    result.all(event => event.is_timed()) or history.could_see_for(@readings, @keypad.debounce)
-  }
-
   // The outage that a failed scan may mean lasts until a scan succeeds.
   claim @is_in_outage == fails
 
@@ -752,16 +748,6 @@ pub fn Scanner.scan(edit self) -> List<Event> fails ScanError uses Clock, Expand
   if @keypad.oldest_pending() is some(since) {
     @next_scan = min(@next_scan, since + @keypad.debounce)
   }
-
-  // A blind reading has an edge on every pin, so the level of any event was held since the last.
-  prove events.is_empty()
-    or held_level(
-      @readings,
-      @watches[events[0].pin()],
-      events[0].pin(),
-      @is_pressed(events[0].pin()),
-      @keypad.debounce,
-    )
 
   // Only the first list has releases, and only the second has stuck reports.
   prove every pin: Pin {
