@@ -17,6 +17,8 @@ pub type Outcome = pressed | released | blip
 // level that wasn't read is never guessed, since an edge between two later reads could confirm it.
 pub data Pending { is_low: Bool?, since: MonotonicTime }
 
+// A key is owed an event in one of two ways. It's pending while its debounce time runs, and
+// deferred while that can't start.
 pub data Key {
   is_pressed: Bool = false,
   pending: Pending? = none,
@@ -26,7 +28,7 @@ pub data Key {
   is_deferred: Bool = false,
 }
 
-// It has an edge, read or counted, that hasn't been reported yet.
+// It's pending or deferred, so it has a press, a release or a blip to come.
 pub spec fn Key.is_owed(self) -> Bool { @pending is not none or @is_deferred }
 
 // Returns the key as it has to be kept while it gets no samples. One that's released and settled is

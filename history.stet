@@ -6,8 +6,24 @@ import ./keypad { Keypad, Pin, Reading }
 
 pub spec fn is_set(bits: u16, pin: Pin) -> Bool { ((bits >> pin) & 1) == 1 }
 
-// A key's own history is the readings from `first` on, which are those since it was last turned on.
-pub spec data Watch { first: Int }
+// Every reading so far. A key's own history is those from index `on_since[pin]` on, which are the
+// ones since it was last turned on.
+pub spec data History { readings: List<Reading>, on_since: List<Int> }
+
+pub spec fn empty() -> History {
+  History { readings: [], on_since: range_list(0, 16).map(_ => 0) }
+}
+
+pub spec fn History.with_reading(self, reading: Reading) -> History {
+  History { ..self, readings: @readings + [reading] }
+}
+
+// The keys that aren't in `on` have no history of their own yet.
+pub spec fn History.only_of(self, on: u16) -> History {
+  on_since =
+    range_list(0, 16).map(pin => if is_set(on, pin) { @on_since[pin] } else { @readings.size })
+  History { ..self, on_since }
+}
 
 spec fn saw_level(reading: Reading, pin: Pin, is_low: Bool) -> Bool {
   reading.levels is some(levels) and is_set(levels, pin) != is_low
@@ -22,16 +38,16 @@ pub spec fn kept_level(readings: [Reading], pin: Pin, is_low: Bool, first: Int) 
     }
 }
 
-// The pin kept this level for at least `time`, from the end of one reading in the watch to the
-// start of the last.
+// The pin kept this level for at least `time`, from the end of one reading in its key's history to
+// the start of the last.
 pub spec fn held_level(
   readings: [Reading],
-  watch: Watch,
+  on_since: Int,
   pin: Pin,
   is_low: Bool,
   time: Duration,
 ) -> Bool {
-  any first in watch.first..readings.size - 1 {
+  any first in on_since..readings.size - 1 {
     kept_level(readings, pin, is_low, first)
       and readings[readings.size - 1].started - readings[first].ended >= time
   }
@@ -50,9 +66,9 @@ pub spec fn is_in_order(readings: [Reading]) -> Bool {
 }
 
 // A key that's pending at a level has been seen to keep it since the time that it gives.
-spec fn is_justified(key: Key, pin: Pin, readings: [Reading], watch: Watch) -> Bool {
+spec fn is_justified(key: Key, pin: Pin, readings: [Reading], on_since: Int) -> Bool {
   if key.pending is some(pending) and pending.is_low is some(is_low) {
-    any first in watch.first..readings.size {
+    any first in on_since..readings.size {
       kept_level(readings, pin, is_low, first) and pending.since == readings[first].ended
     }
   } else {
@@ -62,8 +78,8 @@ spec fn is_justified(key: Key, pin: Pin, readings: [Reading], watch: Watch) -> B
 
 // If a pin has kept a level since some reading, its key has either settled at that level or been
 // pending at it since then, or longer.
-spec fn is_current(key: Key, pin: Pin, readings: [Reading], watch: Watch) -> Bool {
-  every first in watch.first..readings.size {
+spec fn is_current(key: Key, pin: Pin, readings: [Reading], on_since: Int) -> Bool {
+  every first in on_since..readings.size {
     every is_low: Bool {
       if kept_level(readings, pin, is_low, first) {
         match key.pending {
@@ -77,16 +93,22 @@ spec fn is_current(key: Key, pin: Pin, readings: [Reading], watch: Watch) -> Boo
 }
 
 // The readings account for the key's state. A key that's off is neither settling nor held.
-pub spec fn explains(readings: [Reading], watch: Watch, on: u16, pin: Pin, key: Key) -> Bool {
-  0 <= watch.first <= readings.size
+spec fn explains(readings: [Reading], on_since: Int, on: u16, pin: Pin, key: Key) -> Bool {
+  0 <= on_since <= readings.size
     and if is_set(on, pin) {
-      is_justified(key, pin, readings, watch)
-        and is_current(key, pin, readings, watch)
-        and (not key.is_deferred or watch.first == readings.size)
-        and (key.is_deferred or not key.is_pressed or watch.first < readings.size)
+      is_justified(key, pin, readings, on_since)
+        and is_current(key, pin, readings, on_since)
+        and (not key.is_deferred or on_since == readings.size)
+        and (key.is_deferred or not key.is_pressed or on_since < readings.size)
     } else {
       key.pending is none and (key.is_deferred or not key.is_pressed)
     }
+}
+
+pub spec fn History.explains_keys(self, keypad: Keypad) -> Bool {
+  @on_since.size == 16 and every pin: Pin {
+    explains(@readings, @on_since[pin], keypad.on, pin, keypad.keys[pin])
+  }
 }
 
 // After a new reading, the key is still accounted for, and has an event only if its pin held.
@@ -94,13 +116,13 @@ spec fn steps_soundly(
   keypad: Keypad,
   pin: Pin,
   readings: [Reading],
-  watch: Watch,
+  on_since: Int,
   reading: Reading,
 ) -> Bool {
   step = keypad.step(pin, reading)
-  explains(readings + [reading], watch, keypad.on, pin, step.key)
+  explains(readings + [reading], on_since, keypad.on, pin, step.key)
     and (step.outcome is none
-      or held_level(readings + [reading], watch, pin, step.key.is_pressed, keypad.debounce))
+      or held_level(readings + [reading], on_since, pin, step.key.is_pressed, keypad.debounce))
 }
 
 // A new reading that has the levels settles the key, if its pin has held for long enough.
@@ -108,7 +130,7 @@ spec fn steps_promptly(
   keypad: Keypad,
   pin: Pin,
   readings: [Reading],
-  watch: Watch,
+  on_since: Int,
   reading: Reading,
 ) -> Bool {
   key = keypad.step(pin, reading).key
@@ -116,43 +138,37 @@ spec fn steps_promptly(
     if is_set(keypad.on, pin)
         and reading.levels is not none
         and is_in_order(readings + [reading])
-        and held_level(readings + [reading], watch, pin, is_low, keypad.debounce) {
+        and held_level(readings + [reading], on_since, pin, is_low, keypad.debounce) {
       key.is_pressed == is_low and not key.is_owed()
     }
   }
 }
 
-pub proof fn add_reading(keypad: Keypad, readings: [Reading], watches: [Watch], reading: Reading) {
-  require watches.size == 16
-  require every pin: Pin {
-    explains(readings, watches[pin], keypad.on, pin, keypad.keys[pin])
-  }
-
+// After one more reading, the readings still account for every key, and it settles just when it
+// should.
+pub proof fn reading_keeps_keys_explained(keypad: Keypad, history: History, reading: Reading) {
+  require history.explains_keys(keypad)
   claim every pin: Pin {
-    steps_soundly(keypad, pin, readings, watches[pin], reading)
-      and steps_promptly(keypad, pin, readings, watches[pin], reading)
+    steps_soundly(keypad, pin, history.readings, history.on_since[pin], reading)
+      and steps_promptly(keypad, pin, history.readings, history.on_since[pin], reading)
   }
 }
 
 // The key was on for the last two readings, and its pin was seen to stay low from one to the other.
-pub spec fn stayed_low(readings: [Reading], watch: Watch, on: u16, pin: Pin) -> Bool {
+pub spec fn stayed_low(readings: [Reading], on_since: Int, on: u16, pin: Pin) -> Bool {
   is_set(on, pin)
-    and watch.first <= readings.size - 2
+    and on_since <= readings.size - 2
     and kept_level(readings, pin, true, readings.size - 2)
 }
 
 // A pressed key's state says whether the last reading saw its pin low.
-pub proof fn add_levels(keypad: Keypad, readings: [Reading], watches: [Watch], reading: Reading) {
-  require watches.size == 16
-  require every pin: Pin {
-    explains(readings, watches[pin], keypad.on, pin, keypad.keys[pin])
-  }
-
+pub proof fn state_shows_if_pin_stayed_low(keypad: Keypad, history: History, reading: Reading) {
+  require history.explains_keys(keypad)
   claim every pin: Pin {
     key = keypad.keys[pin]
     if key.is_pressed and reading.levels is some(levels) {
-      stayed_low(readings + [reading], watches[pin], keypad.on, pin)
-        == (readings.last()?.levels is not none
+      stayed_low(history.readings + [reading], history.on_since[pin], keypad.on, pin)
+        == (history.readings.last()?.levels is not none
           and not key.is_deferred
           and (key.pending is not some(pending) or pending.is_low == true)
           and not is_set(levels, pin)
@@ -163,20 +179,16 @@ pub proof fn add_levels(keypad: Keypad, readings: [Reading], watches: [Watch], r
 
 // If a key that's on has kept a level since reading `first`, it has settled at that level unless it
 // has been pending since then or longer.
-pub proof fn is_in_line(keypad: Keypad, readings: [Reading], watches: [Watch], first: Int) {
-  require watches.size == 16
-  require every pin: Pin {
-    watches[pin].first <= first
-      and explains(readings, watches[pin], keypad.on, pin, keypad.keys[pin])
-  }
-
+pub proof fn is_in_line(keypad: Keypad, history: History, first: Int) {
+  require history.explains_keys(keypad)
+  require every pin: Pin { history.on_since[pin] <= first }
   claim every pin: Pin {
     every is_low: Bool {
-      if is_in_order(readings)
+      if is_in_order(history.readings)
           and is_set(keypad.on, pin)
-          and kept_level(readings, pin, is_low, first) {
+          and kept_level(history.readings, pin, is_low, first) {
         match keypad.keys[pin].pending {
-          some(pending) => pending.since <= readings[first].ended
+          some(pending) => pending.since <= history.readings[first].ended
           none => keypad.keys[pin].is_pressed == is_low and not keypad.keys[pin].is_deferred
         }
       }

@@ -100,7 +100,7 @@ pub spec fn Keypad.gives(self, event: Event, reading: Reading) -> Bool {
 }
 
 // If the key was owed an event, it still is, or it has one.
-pub spec fn keeps_pending(was: Key, now: Key, pin: Pin, events: [Event]) -> Bool {
+pub spec fn keeps_owed(was: Key, now: Key, pin: Pin, events: [Event]) -> Bool {
   not was.is_owed() or now.is_owed() or has_event(pin, events)
 }
 
@@ -154,7 +154,7 @@ pub fn Keypad.merge(edit self, take capture: Capture) -> List<Event> {
   }
 
   claim every event in result { not event.is_timed() and @keys[event.pin()].pending is none }
-  claim every pin: Pin { keeps_pending(old @keys[pin], @keys[pin], pin, result) }
+  claim every pin: Pin { keeps_owed(old @keys[pin], @keys[pin], pin, result) }
   claim every pin: Pin {
     reports_change(old @keys[pin].is_pressed, @keys[pin].is_pressed, pin, result)
   }
@@ -211,7 +211,7 @@ fn event_of(outcome: Outcome, pin: Pin) -> Event {
   }
 }
 
-// When the pin that has been pending longest came to rest, or none if every key has settled.
+// When the pin that has been pending longest came to rest, or none if no key is pending.
 pub fn Keypad.oldest_pending(self) -> MonotonicTime? {
   claim every pin: Pin {
     if @keys[pin].pending is some(pending) { result is some(since) and since <= pending.since }

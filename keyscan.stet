@@ -9,7 +9,7 @@ must not panic
 
 import tasks
 import ./debounce { Key }
-import ./history { Watch, held_level, is_in_order, is_set, kept_level }
+import ./history { History, held_level, is_in_order, is_set, kept_level }
 import ./keypad { Capture, Keypad, Reading }
 import ./timed_rules { KeyScan }
 import ./timers { Timers, Timing }
@@ -120,19 +120,14 @@ pub unique type Scanner {
   // last reading took, which leaves room for the mask and a transfer to spare.
   scan_allowance: Duration = 0s,
 
-  // Every reading so far. Only proofs see it, and a build keeps none of them.
-  readings: ProofOnly<List<Reading>> = proof_only([]),
-
-  // For each pin, which of those came since its key was last turned on. It's only for proofs too.
-  watches: ProofOnly<List<Watch>> = proof_only(range_list(0, 16).map(_ => Watch { first: 0 })),
+  // Only proofs see this, and a build keeps none of it.
+  history: ProofOnly<History> = proof_only(history.empty()),
 
   // When to scan again if no interrupt comes first. `poll` sees to that for you.
   pub readonly next_scan: MonotonicTime = MonotonicTime.distant_past(),
 }
   // Each key's state follows from the readings since it was turned on.
-  claim @watches.size == 16 and every pin: Pin {
-    history.explains(@readings, @watches[pin], @keypad.on, pin, @keypad.keys[pin])
-  }
+  claim @history.explains_keys(@keypad)
 
   // A pin with no key is never on, and never leaves its first state.
   claim every pin: Pin {
@@ -146,7 +141,7 @@ pub unique type Scanner {
   claim every pin: Pin { timed_rules.fits(@timers.keys[pin], @keypad.keys[pin]) }
 
   // The last reading has the levels just if its scan succeeded.
-  claim @is_set_up == (@readings.last()?.levels is not none)
+  claim @is_set_up == (@history.readings.last()?.levels is not none)
 
   // Only failures make the delay longer, and nothing makes it shorter than it starts.
   claim @retry_delay >= 5ms and (not @is_set_up or @retry_delay == 5ms)
@@ -161,7 +156,7 @@ pub unique type Scanner {
 
   // Nothing else turns a key off or on.
   claim every method except [set_keys_on] {
-    @keypad.on == old @keypad.on and identical(@watches, old @watches)
+    @keypad.on == old @keypad.on and identical(@history.on_since, old @history.on_since)
   }
 
 // Every key starts as released. The bus isn't touched until the first scan.
@@ -176,8 +171,8 @@ pub fn Scanner.new(settings: Settings = Settings {}) -> Scanner {
     and result.timers.timing.chatter == settings.chatter_time
 
   claim result.keys_on() == settings.pins
-  claim result.readings.is_empty() and not result.is_set_up and not result.is_in_outage
-  claim every pin: Pin { not result.is_pressed(pin) and not result.is_pending(pin) }
+  claim result.history.readings.is_empty() and not result.is_set_up and not result.is_in_outage
+  claim every pin: Pin { not result.is_pressed(pin) and not result.is_owed(pin) }
 
   Scanner {
     keypad: Keypad(settings.pins, settings.debounce),
@@ -197,7 +192,7 @@ pub fn Scanner.is_pressed(self, pin: Pin) -> Bool { @keypad.keys[pin].is_pressed
 // Whether the key has been reported stuck, and not yet released.
 pub fn Scanner.is_stuck(self, pin: Pin) -> Bool { @timers.keys[pin].hold.is_stuck }
 
-// Whether the key has been reported chattering, and hasn't yet settled.
+// Whether the key has been reported chattering, and hasn't since settled or been turned off.
 pub fn Scanner.is_chattering(self, pin: Pin) -> Bool { @timers.keys[pin].unrest.is_chattering }
 
 // Bit n is set if pin n has a key, and that key is on.
@@ -226,7 +221,7 @@ pub fn Scanner.set_keys_on(edit self, pins: u16) uses nothing {
   claim every pin: Pin {
     @is_pressed(pin) == (old self).is_pressed(pin)
       and @is_stuck(pin) == (old self).is_stuck(pin)
-      and (@is_pending(pin) or not (old self).is_pending(pin))
+      and (@is_owed(pin) or not (old self).is_owed(pin))
   }
 
   // A key that stays on is left alone, and so is all that its times are worked out from.
@@ -234,11 +229,11 @@ pub fn Scanner.set_keys_on(edit self, pins: u16) uses nothing {
     if is_set(old @keypad.on, pin) and is_set(@keypad.on, pin) {
       @keypad.keys[pin] == old @keypad.keys[pin]
         and @timers.keys[pin] == old @timers.keys[pin]
-        and @watches[pin] == old @watches[pin]
+        and @history.on_since[pin] == old @history.on_since[pin]
     }
   }
 
-  claim @readings == old @readings
+  claim @history.readings == old @history.readings
     and @is_set_up == old @is_set_up
     and @is_in_outage == old @is_in_outage
     and @last_success == old @last_success
@@ -247,8 +242,7 @@ pub fn Scanner.set_keys_on(edit self, pins: u16) uses nothing {
   // A key that's off is owed an event just if it was already, or is pressed.
   claim every pin: Pin {
     if not is_set(@keypad.on, pin) {
-      @is_pending(pin) == ((old self).is_pending(pin) or @is_pressed(pin))
-        and not @is_chattering(pin)
+      @is_owed(pin) == ((old self).is_owed(pin) or @is_pressed(pin)) and not @is_chattering(pin)
     }
   }
 
@@ -256,9 +250,9 @@ pub fn Scanner.set_keys_on(edit self, pins: u16) uses nothing {
   // good as new, unless it's owed an event from before or for an outage.
   claim every pin: Pin {
     if is_set(@keypad.on, pin) and not is_set(old @keypad.on, pin) {
-      @watches[pin].first == @readings.size
-        and if (old self).is_pending(pin) or @is_in_outage {
-          @is_pending(pin)
+      @history.on_since[pin] == @history.readings.size
+        and if (old self).is_owed(pin) or @is_in_outage {
+          @is_owed(pin)
         } else {
           @keypad.keys[pin] == Key {} and @timers.keys[pin] == timers.Timer {}
         }
@@ -279,13 +273,7 @@ pub fn Scanner.set_keys_on(edit self, pins: u16) uses nothing {
   }
 
   if (pins & @keypad.wired) == @keypad.on { return }
-  @watches = proof_only(
-    range_list(0, 16).map(pin => if is_set(@keypad.on, pin) {
-      @watches[pin]
-    } else {
-      Watch { first: @readings.size }
-    })
-  )
+  @history = proof_only(@history.only_of(@keypad.on))
   was_on = @keypad.on
   @keypad.set_on(pins, @is_in_outage)
   @timers.restart(was_on ^ @keypad.on)
@@ -295,9 +283,9 @@ pub fn Scanner.set_keys_on(edit self, pins: u16) uses nothing {
   if @is_set_up { @next_scan = MonotonicTime.distant_past() }
 }
 
-// Waits for an interrupt or the timer, and scans. If any keys are then pending, it goes on scanning
-// for up to the debounce time, until each has settled or moved again. So when it succeeds, every
-// key that's on and kept still during the call is reported as its pin is. Call it in a loop.
+// Waits for an interrupt or the timer, and scans. If any keys are then unsettled, it goes on
+// scanning for up to the debounce time, until each has settled or moved again. So when it succeeds,
+// every key that's on and kept still during the call is reported as its pin is. Call it in a loop.
 //
 // Each event goes to `report` as soon as it's known, so a later failure loses none. A poll can fail
 // without having waited, so pause before the next.
@@ -334,15 +322,15 @@ pub fn Scanner.poll(edit self, report: fn(Event)) fails ScanError uses Clock, Ex
 
   // One poll brings each key in line with a pin that kept still from its first scan on. Nothing
   // here depends on an interrupt, or on what the key's state was.
-  spec first = old @readings.size
+  spec first = old @history.readings.size
   claim if succeeds {
-    @readings.size > first and @readings[first].levels is not none
+    @history.readings.size > first and @history.readings[first].levels is not none
   }
 
-  claim if succeeds and is_clock_steady() and is_in_order(@readings) {
+  claim if succeeds and is_clock_steady() and is_in_order(@history.readings) {
     every pin: Pin {
       every is_low: Bool {
-        if is_set(@keypad.on, pin) and kept_level(@readings, pin, is_low, first) {
+        if is_set(@keypad.on, pin) and kept_level(@history.readings, pin, is_low, first) {
           @is_settled(pin, is_low)
         }
       }
@@ -360,22 +348,22 @@ pub fn Scanner.poll(edit self, report: fn(Event)) fails ScanError uses Clock, Ex
     invariant Scanner.scan called
     invariant any Clock.monotonic() returned now { @next_scan <= now + interval }
     invariant not (has_bus_fault() or has_timeout() or has_cancel())
-    invariant @readings.size > first and @readings[first].levels is not none
-    invariant if is_clock_steady() { @readings[first].ended <= first_ended }
-    invariant every pin: Pin { @watches[pin].first <= first }
+    invariant @history.readings.size > first and @history.readings[first].levels is not none
+    invariant if is_clock_steady() { @history.readings[first].ended <= first_ended }
+    invariant every pin: Pin { @history.on_since[pin] <= first }
 
     report_all(@wait_and_scan(), report)
   }
 
-  proof history.is_in_line(@keypad, @readings, @watches, first)
+  proof history.is_in_line(@keypad, @history, first)
 }
 
-// Each edge that was pending at the start, or has been read since, is pending or has been reported.
-// So is one that a failed transfer may have hidden.
+// Each key that was owed an event at the start, or has had an edge read since, still is or has had
+// one reported. So has each whose edge a failed transfer may have hidden.
 spec fn Scanner.has_kept_edges(self, start: Keypad) -> Bool {
   every pin: Pin {
     if start.keys[pin].is_owed() or (is_set(start.on, pin) and may_have_moved(pin)) {
-      @is_pending(pin) or keypad.has_event(pin, reported(report_one.calls))
+      @is_owed(pin) or keypad.has_event(pin, reported(report_one.calls))
     }
   }
 }
@@ -439,7 +427,7 @@ fn Scanner.wait_and_scan(edit self) -> List<Event> {
     last Clock.monotonic() returned now and limit == max(old @next_scan - now, 0s)
   } except [Expander]
 
-  claim if succeeds { @adds_reading_to(old @readings) } except [Expander]
+  claim if succeeds { @adds_reading_to(old @history.readings) } except [Expander]
 
   // A scan is only put off if the deadline is near.
   claim before Scanner.put_off_scan(_) {
@@ -488,18 +476,18 @@ fn Scanner.put_off_scan(edit self) -> ScanError {
 // events that are due. It's for a program with an event loop of its own, which has to call it on
 // each interrupt and at `next_scan`.
 pub fn Scanner.scan(edit self) -> List<Event> fails ScanError uses Clock, Expander {
-  // Every edge that's read for a key that's on is then pending, even if the scan fails.
+  // A key that's on and has an edge read is then owed an event, even if the scan fails.
   claim every Expander.read_capture() returned answer {
     every pin: Pin {
-      if is_set(old @keypad.on, pin) and may_have_edge(answer, pin) { @is_pending(pin) }
+      if is_set(old @keypad.on, pin) and may_have_edge(answer, pin) { @is_owed(pin) }
     }
   }
 
   // However a scan fails, it may have met an outage. Every key that's on is then owed a press, a
   // release or a blip, and none is given until the bus has worked for the debounce time.
   claim if fails {
-    @adds_blind_reading_to(old @readings)
-      and every pin: Pin { not is_set(@keypad.on, pin) or @is_pending(pin) }
+    @adds_blind_reading_to(old @history.readings)
+      and every pin: Pin { not is_set(@keypad.on, pin) or @is_owed(pin) }
   }
 
   // The outage that a failed scan may mean lasts until a scan succeeds.
@@ -515,10 +503,10 @@ pub fn Scanner.scan(edit self) -> List<Event> fails ScanError uses Clock, Expand
       or (@keypad.keys[pin] == old @keypad.keys[pin] and @timers.keys[pin] == old @timers.keys[pin])
   }
 
-  // What was pending stays so, unless this scan reports it.
+  // A key that was owed an event still is, unless this scan reports it.
   claim if succeeds {
     every pin: Pin {
-      keypad.keeps_pending(old @keypad.keys[pin], @keypad.keys[pin], pin, result)
+      keypad.keeps_owed(old @keypad.keys[pin], @keypad.keys[pin], pin, result)
     }
   }
 
@@ -547,11 +535,11 @@ pub fn Scanner.scan(edit self) -> List<Event> fails ScanError uses Clock, Expand
   // It adds just the one reading that it makes to the history, or a blind one if the mask failed.
   claim read_registers.calls.size <= 1
   claim every read_registers() returned registers {
-    @readings == old @readings + [registers.0.reading]
+    @history.readings == old @history.readings + [registers.0.reading]
   }
 
   claim read_registers called or fails
-  claim if succeeds { @adds_reading_to(old @readings) } except [Expander]
+  claim if succeeds { @adds_reading_to(old @history.readings) } except [Expander]
 
   // A key settles only once its pin has kept the reported level for the debounce time, since the
   // key was last turned on.
@@ -559,8 +547,8 @@ pub fn Scanner.scan(edit self) -> List<Event> fails ScanError uses Clock, Expand
     every event in result {
       event.is_timed()
         or held_level(
-          @readings,
-          @watches[event.pin()],
+          @history.readings,
+          @history.on_since[event.pin()],
           event.pin(),
           @is_pressed(event.pin()),
           @keypad.debounce,
@@ -569,11 +557,17 @@ pub fn Scanner.scan(edit self) -> List<Event> fails ScanError uses Clock, Expand
   }
 
   // And once it has, the key is reported as its pin is, whatever the other pins do.
-  claim if succeeds and is_in_order(@readings) {
+  claim if succeeds and is_in_order(@history.readings) {
     every pin: Pin {
       every is_low: Bool {
         if is_set(@keypad.on, pin)
-            and held_level(@readings, @watches[pin], pin, is_low, @keypad.debounce) {
+            and held_level(
+              @history.readings,
+              @history.on_since[pin],
+              pin,
+              is_low,
+              @keypad.debounce,
+            ) {
           @is_settled(pin, is_low)
         }
       }
@@ -583,7 +577,7 @@ pub fn Scanner.scan(edit self) -> List<Event> fails ScanError uses Clock, Expand
   // Each key's times grow by the rules, and a timed event is given exactly when it's due.
   claim if succeeds {
     scan_began() is some(began)
-      and @readings.last() is some(reading)
+      and @history.readings.last() is some(reading)
       and @last_success == began
       and (every pin: Pin { @key_scan(old self, began, reading, pin).keeps_time() })
       and every event: Event {
@@ -599,7 +593,7 @@ pub fn Scanner.scan(edit self) -> List<Event> fails ScanError uses Clock, Expand
     every pin: Pin {
       if @is_pressed(pin) {
         has_stayed_low = (old self).is_pressed(pin)
-          and history.stayed_low(@readings, @watches[pin], @keypad.on, pin)
+          and history.stayed_low(@history.readings, @history.on_since[pin], @keypad.on, pin)
 
         @held_time(pin)
           == (old self).held_time(pin)
@@ -636,7 +630,7 @@ pub fn Scanner.scan(edit self) -> List<Event> fails ScanError uses Clock, Expand
 
   // A timed event whose setting is off never comes.
   claim if succeeds {
-    every event in result { timed_rules.is_on(event, old @timers.timing) }
+    every event in result { timed_rules.is_enabled(event, old @timers.timing) }
   }
 
   // A dead bus makes no key stuck or chattering, and brings none nearer to that.
@@ -646,7 +640,7 @@ pub fn Scanner.scan(edit self) -> List<Event> fails ScanError uses Clock, Expand
   claim if fails {
     every pin: Pin {
       @is_pressed(pin) == (old self).is_pressed(pin)
-        and (@is_pending(pin) or not (old self).is_pending(pin))
+        and (@is_owed(pin) or not (old self).is_owed(pin))
     }
   }
 
@@ -683,7 +677,7 @@ pub fn Scanner.scan(edit self) -> List<Event> fails ScanError uses Clock, Expand
       if @keypad.keys[pin].pending is some(pending) {
         @next_scan <= pending.since + old @keypad.debounce
       } else {
-        not (is_set(@keypad.on, pin) and @is_pending(pin))
+        not (is_set(@keypad.on, pin) and @is_owed(pin))
       }
     }
   }
@@ -719,9 +713,9 @@ pub fn Scanner.scan(edit self) -> List<Event> fails ScanError uses Clock, Expand
   if needs_mask { @mask_written = began }
   (capture, error) = if needs_mask { set_up_and_read(@keypad.on) } else { read_registers() }
   prove error is none or capture.reading.levels is none
-  proof history.add_reading(@keypad, @readings, @watches, capture.reading)
-  proof history.add_levels(@keypad, @readings, @watches, capture.reading)
-  @readings = proof_only(@readings + [capture.reading])
+  proof history.reading_keeps_keys_explained(@keypad, @history, capture.reading)
+  proof history.state_shows_if_pin_stayed_low(@keypad, @history, capture.reading)
+  @history = proof_only(@history.with_reading(capture.reading))
   keys_before = @keypad.keys
   reading = capture.reading
   events = @keypad.merge(capture)
@@ -785,7 +779,7 @@ spec fn has_read_low_and_still(pin: Pin) -> Bool {
     and any Expander.read_capture() returned :value(edges) { not is_set(edges, pin) }
 }
 
-spec fn Scanner.is_pending(self, pin: Pin) -> Bool { @keypad.keys[pin].is_owed() }
+spec fn Scanner.is_owed(self, pin: Pin) -> Bool { @keypad.keys[pin].is_owed() }
 
 spec fn Scanner.held_time(self, pin: Pin) -> Duration { @timers.keys[pin].hold.time }
 
@@ -794,21 +788,21 @@ spec fn Scanner.due_at(self, event: Event) -> Duration? {
 }
 
 spec fn Scanner.is_settled(self, pin: Pin, is_low: Bool) -> Bool {
-  @is_pressed(pin) == is_low and not @is_pending(pin)
+  @is_pressed(pin) == is_low and not @is_owed(pin)
 }
 
 // The history has one more reading, which has the levels and ended during this call.
 spec fn Scanner.adds_reading_to(self, earlier: [Reading]) -> Bool {
-  @readings.size == earlier.size + 1
-    and earlier.is_prefix_of(@readings)
-    and @readings[earlier.size].levels is not none
-    and any Clock.monotonic() returned now { now == @readings[earlier.size].ended }
+  @history.readings.size == earlier.size + 1
+    and earlier.is_prefix_of(@history.readings)
+    and @history.readings[earlier.size].levels is not none
+    and any Clock.monotonic() returned now { now == @history.readings[earlier.size].ended }
 }
 
 spec fn Scanner.adds_blind_reading_to(self, earlier: [Reading]) -> Bool {
-  @readings.size == earlier.size + 1
-    and earlier.is_prefix_of(@readings)
-    and history.is_blind(@readings[earlier.size])
+  @history.readings.size == earlier.size + 1
+    and earlier.is_prefix_of(@history.readings)
+    and history.is_blind(@history.readings[earlier.size])
 }
 
 spec fn may_have_edge(answer: Expander.read_capture, pin: Pin) -> Bool {

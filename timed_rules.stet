@@ -26,7 +26,8 @@ pub spec fn fits(timer: Timer, key: Key) -> Bool {
     and (key.pending is not none or timer.unrest == Unrest { time: 0s, is_chattering: false })
 }
 
-pub spec fn is_on(event: Event, timing: Timing) -> Bool {
+// The settings allow this event.
+pub spec fn is_enabled(event: Event, timing: Timing) -> Bool {
   match event {
     :long_press(_) => timing.long_press is not none
     :repeat(pin) => timing.repeat is some(repeat) and is_set(repeat.pins, pin)

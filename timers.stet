@@ -4,7 +4,7 @@ must not panic
 
 import ./debounce { Key, Sample }
 import ./keypad { Event, Pin, Reading, has_pin, pin_count }
-import ./timed_rules { KeyScan, due_at, is_on }
+import ./timed_rules { KeyScan, due_at, is_enabled }
 
 pub type PositiveTime = Duration where it > 0s
 
@@ -67,7 +67,7 @@ fn Hold.give(edit self, pin: Pin, timing: Timing) -> Event? {
 
 fn has_reached(time: Duration, due: Duration?) -> Bool { due is some(limit) and time >= limit }
 
-fn is_held(key: Key) -> Bool {
+fn is_pressed_and_settled(key: Key) -> Bool {
   key.is_pressed and key.pending is none and not key.is_deferred
 }
 
@@ -118,7 +118,7 @@ fn Timer.step(self, change: Change, pin: Pin, timing: Timing) -> Tick {
   var hold = if now.is_pressed { @hold } else { Hold {} }
   if now.is_pressed and change.has_stayed_down() { hold.time += elapsed }
   var unrest = if now.pending is not none { @unrest } else { Unrest {} }
-  event = if is_held(now) {
+  event = if is_pressed_and_settled(now) {
     hold.give(pin, timing)
   } else if was.pending is not none and now.pending is not none {
     unrest.grow(change, pin, timing)
@@ -164,7 +164,7 @@ pub fn Timers.advance(
     result.has(event) == @key_scan(start, was, now, reading, elapsed, event.pin()).gives(event)
   }
 
-  claim every event in result { event.is_timed() and is_on(event, @timing) }
+  claim every event in result { event.is_timed() and is_enabled(event, @timing) }
   claim every later in 0..result.size {
     every earlier in 0..later { result[earlier].pin() < result[later].pin() }
   }
@@ -216,15 +216,16 @@ pub spec fn Timers.key_scan(
   }
 }
 
-// How much longer the key has to be held for this event, if it's held and has that to come.
+// How much longer the key has to be held for this event, if it's pressed and settled, and has that
+// to come.
 pub spec fn Timers.time_until(self, event: Event, keys: [Key; pin_count]) -> Duration? {
   (key, hold) = (keys[event.pin()], @keys[event.pin()].hold)
   if not key.is_pressed or key.is_owed() { return none }
   (try due_at(event, hold, @timing)) - hold.time
 }
 
-// How much longer the keys have to be held until one has an event, or none if no held key has one
-// to come.
+// How much longer the keys have to be held until one has an event, or none if no key that's
+// pressed and settled has one to come.
 pub fn Timers.time_to_next(self, keys: [Key; pin_count]) -> Duration? {
   claim every event: Event {
     if @time_until(event, keys) is some(left) { result is some(time) and time <= left }
@@ -238,7 +239,7 @@ pub fn Timers.time_to_next(self, keys: [Key; pin_count]) -> Duration? {
       }
     }
 
-    if is_held(keys[pin]) {
+    if is_pressed_and_settled(keys[pin]) {
       soonest = sooner(soonest, @keys[pin].hold.time_to_next(pin, @timing))
     }
   }
