@@ -7,6 +7,8 @@ pub module
 
 must not panic
 
+part bus
+
 import tasks
 import ./debounce { Key }
 import ./history { History, held_level, is_in_order, is_set, kept_level }
@@ -45,8 +47,8 @@ pub port Expander {
   wait_for_interrupt(limit: Duration) within forever -> interrupt | no_interrupt
 }
 
-// Reading the capture clears it, so the only read is the one that returns a Capture.
-claim never uses Expander.read_capture except [read_registers]
+// Reading the capture clears it, so it's only read for a call that always returns a Capture.
+claim never uses Expander.read_capture except [take_reading]
 
 pub type DebounceTime = Duration where it >= 0s
 pub type PollInterval = Duration where it > 0s
@@ -84,11 +86,6 @@ ScanError is Shown {
     }
   }
 }
-
-// The edges that a failed transfer counts as. The expander may have lost power, and then it forgets
-// what it had captured and latches nothing. A transfer that's cut short has failed too, since a
-// dead bus can hang for longer than the caller will wait.
-const every_edge: u16 = 0xffff
 
 // How soon a scan that failed is tried again, if it's the first failure in a row.
 const first_retry_delay = 5ms
@@ -440,9 +437,7 @@ fn Scanner.wait_and_scan(edit self) -> List<Event> {
 
     // There was nothing to wait for, and a broken interrupt line mustn't stop the timer's scans.
     :malformed if limit == 0s => {}
-    :malformed => fail ScanError.bus_failed
-    :timed_out => fail ScanError.timed_out
-    :canceled => fail ScanError.canceled
+    answer => fail error_for(answer is :timed_out, answer is :canceled)
   }
 
   // A retry that's due as its poll begins has all the time that the next poll could give it.
@@ -532,13 +527,12 @@ pub fn Scanner.scan(edit self) -> List<Event> fails ScanError uses Clock, Expand
     }
   }
 
-  // It adds just the one reading that it makes to the history, or a blind one if the mask failed.
-  claim read_registers.calls.size <= 1
-  claim every read_registers() returned registers {
-    @history.readings == old @history.readings + [registers.0.reading]
+  // It takes one reading, and adds just that to the history.
+  claim take_reading.calls.size == 1
+  claim every take_reading(_) returned taken {
+    @history.readings == old @history.readings + [taken.0.reading]
   }
 
-  claim read_registers called or fails
   claim if succeeds { @adds_reading_to(old @history.readings) } except [Expander]
 
   // A key settles only once its pin has kept the reported level for the debounce time, since the
@@ -711,8 +705,7 @@ pub fn Scanner.scan(edit self) -> List<Event> fails ScanError uses Clock, Expand
   needs_mask =
     not was_set_up or @mask_written is not some(written) or began - written >= mask_lifetime
   if needs_mask { @mask_written = began }
-  (capture, error) = if needs_mask { set_up_and_read(@keypad.on) } else { read_registers() }
-  prove error is none or capture.reading.levels is none
+  (capture, error) = take_reading(if needs_mask { @keypad.on } else { none })
   proof history.reading_keeps_keys_explained(@keypad, @history, capture.reading)
   proof history.state_shows_if_pin_stayed_low(@keypad, @history, capture.reading)
   @history = proof_only(@history.with_reading(capture.reading))
@@ -809,18 +802,18 @@ spec fn may_have_edge(answer: Expander.read_capture, pin: Pin) -> Bool {
   if answer is :value(edges) { is_set(edges, pin) } else { true }
 }
 
-// The reading has the expander's answers. Any transfer that went wrong counts as an edge on every
-// pin, and levels that went wrong are unknown.
+// The reading has the expander's answers. If any transfer went wrong, it has an edge on every pin
+// and no levels.
 spec fn is_as_answered(reading: Reading) -> Bool {
-  Expander.read_capture called
-    and (every Expander.read_capture() returned answer {
-      reading.edges
-        == if answer is :value(edges) and not has_failed_transfer() { edges } else { 0xffff }
-    })
-    and match reading.levels {
-      some(levels) => any Expander.read_levels() returned :value(bits) { bits == levels }
-      none => not Expander.read_levels returned :value(_)
-    }
+  match reading.levels {
+    some(levels) => not has_failed_transfer()
+      and Expander.read_capture returned _
+      and (every Expander.read_capture() returned answer { answer == :value(reading.edges) })
+      and any Expander.read_levels() returned :value(bits) { bits == levels }
+    none => has_failed_transfer()
+      and reading.edges == 0xffff
+      and not Expander.read_levels returned :value(_)
+  }
 }
 
 // Some transfer ended without its answer, whatever the reason.
@@ -851,79 +844,4 @@ spec fn has_cancel() -> Bool {
     or Expander.write_interrupt_mask returned :canceled
     or Expander.wait_for_interrupt returned :canceled
     or Scanner.put_off_scan returned :canceled
-}
-
-// Writes the interrupt mask, and then reads. If the write fails, the capture that's returned stands
-// for the edges that an outage may have hidden.
-fn set_up_and_read(pins: u16) -> (Capture, ScanError?) {
-  write_interrupt_mask(pins) catch reason {
-    now = Clock.monotonic()
-    blind = Reading { edges: every_edge, levels: none, started: now, ended: now }
-    return (Capture(blind), reason)
-  }
-
-  read_registers()
-}
-
-// Reading the capture clears it, so this can't fail. It returns any error beside the capture.
-fn read_registers() -> (Capture, ScanError?) {
-  // It reads the clock, the capture, the levels and the clock again, in that order. So however long
-  // each transfer takes, both registers were read between the reading's two times.
-  claim before Expander.read_capture() {
-    Clock.monotonic.calls.size == 1 and Expander.read_capture never called
-  } except [Expander]
-
-  claim before Expander.read_levels() {
-    Clock.monotonic.calls.size == 1
-      and Expander.read_capture returned _
-      and Expander.read_levels never called
-  } except [Expander]
-
-  claim Clock.monotonic.calls.map(call => call.result)
-    == [some(result.0.reading.started), some(result.0.reading.ended)] except [Expander]
-
-  claim is_as_answered(result.0.reading) except [Expander]
-
-  started = Clock.monotonic()
-
-  // If this read goes wrong, it may still have cleared the register, so any pin may have moved.
-  var edges = every_edge, levels: u16? = none, error: ScanError? = none
-  {
-    // The capture comes first. A pin that moves between the two reads then has its edge in the next
-    // capture and raises an interrupt. The other way round, a stale level would delay its key.
-    edges = read_capture()
-    levels = read_levels()
-  } catch reason {
-    error = reason
-    edges = every_edge
-  }
-
-  (Capture(Reading { edges, levels, started, ended: Clock.monotonic() }), error)
-}
-
-fn read_capture() -> u16 fails ScanError {
-  match Expander.read_capture() {
-    :value(bits) => bits
-    :failed | :malformed => fail :bus_failed
-    :timed_out => fail :timed_out
-    :canceled => fail :canceled
-  }
-}
-
-fn read_levels() -> u16 fails ScanError {
-  match Expander.read_levels() {
-    :value(bits) => bits
-    :failed | :malformed => fail :bus_failed
-    :timed_out => fail :timed_out
-    :canceled => fail :canceled
-  }
-}
-
-fn write_interrupt_mask(pins: u16) fails ScanError {
-  match Expander.write_interrupt_mask(pins) {
-    :done => {}
-    :failed | :malformed => fail :bus_failed
-    :timed_out => fail :timed_out
-    :canceled => fail :canceled
-  }
 }
