@@ -13,6 +13,7 @@ import tasks
 import ./debounce { Key }
 import ./history { History, held_level, is_in_order, is_set, kept_level }
 import ./keypad { Capture, Keypad, Reading }
+import ./schedule { Schedule }
 import ./timed_rules { KeyScan }
 import ./timers { Timers, Timing }
 
@@ -87,35 +88,12 @@ ScanError is Shown {
   }
 }
 
-// How soon a scan that failed is tried again, if it's the first failure in a row.
-const first_retry_delay = 5ms
-
-// A reset that no transfer meets clears the interrupt mask unseen, so it's written again this
-// often.
-const mask_lifetime = 1s
-
 // Use just one for each expander. It's unique because a second would take edges from the expander
 // that the first never sees.
 pub unique type Scanner {
   keypad: Keypad,
   timers: Timers,
-  poll_interval: PollInterval,
-  is_set_up: Bool = false,     // The last scan succeeded.
-  is_in_outage: Bool = false,  // A transfer has failed, and no scan has succeeded since.
-
-  // When the last scan that succeeded began.
-  last_success: MonotonicTime = MonotonicTime.distant_past(),
-
-  // When the last scan that wrote the interrupt mask began, or none if no scan has written it for
-  // the keys that are now on.
-  mask_written: MonotonicTime? = none,
-
-  // How soon to try again if the next scan fails, unless the poll interval is shorter.
-  retry_delay: Duration = first_retry_delay,
-
-  // A poll puts off a scan unless more than this is left before its deadline. It's twice what the
-  // last reading took, which leaves room for the mask and a transfer to spare.
-  scan_allowance: Duration = 0s,
+  schedule: Schedule,
 
   // Only proofs see this, and a build keeps none of it.
   history: ProofOnly<History> = proof_only(history.empty()),
@@ -138,16 +116,13 @@ pub unique type Scanner {
   claim every pin: Pin { timed_rules.fits(@timers.keys[pin], @keypad.keys[pin]) }
 
   // The last reading has the levels just if its scan succeeded.
-  claim @is_set_up == (@history.readings.last()?.levels is not none)
-
-  // Only failures make the delay longer, and nothing makes it shorter than it starts.
-  claim @retry_delay >= 5ms and (not @is_set_up or @retry_delay == 5ms)
+  claim @has_succeeded() == (@history.readings.last()?.levels is not none)
 
   // The settings never change.
   claim every method {
     @keypad.wired == old @keypad.wired
       and @keypad.debounce == old @keypad.debounce
-      and @poll_interval == old @poll_interval
+      and @schedule.poll_interval == old @schedule.poll_interval
       and @timers.timing == old @timers.timing
   }
 
@@ -160,7 +135,7 @@ pub unique type Scanner {
 pub fn Scanner.new(settings: Settings = Settings {}) -> Scanner {
   claim result.keypad.wired == settings.pins
     and result.keypad.debounce == settings.debounce
-    and result.poll_interval == settings.poll_interval
+    and result.schedule.poll_interval == settings.poll_interval
 
   claim result.timers.timing.long_press == settings.long_press_time
     and result.timers.timing.repeat == settings.repeat
@@ -168,7 +143,7 @@ pub fn Scanner.new(settings: Settings = Settings {}) -> Scanner {
     and result.timers.timing.chatter == settings.chatter_time
 
   claim result.keys_on() == settings.pins
-  claim result.history.readings.is_empty() and not result.is_set_up and not result.is_in_outage
+  claim result.history.readings.is_empty() and result.schedule.last_scan is :none_yet
   claim every pin: Pin { not result.is_pressed(pin) and not result.is_owed(pin) }
 
   Scanner {
@@ -179,7 +154,7 @@ pub fn Scanner.new(settings: Settings = Settings {}) -> Scanner {
       stuck: settings.stuck_time,
       chatter: settings.chatter_time,
     }),
-    poll_interval: settings.poll_interval,
+    schedule: Schedule(settings.poll_interval),
   }
 }
 
@@ -210,8 +185,9 @@ pub fn Scanner.set_keys_on(edit self, pins: u16) uses nothing {
   claim if @keys_on() == (old self).keys_on() {
     identical(self, old self)
   } else {
-    @mask_written is none
-      and @next_scan == if old @is_set_up { MonotonicTime.distant_past() } else { old @next_scan }
+    @mask_written() is none
+      and @next_scan
+        == if (old self).has_succeeded() { MonotonicTime.distant_past() } else { old @next_scan }
   }
 
   // No edge is lost, and no key is pressed or released without an event.
@@ -230,11 +206,10 @@ pub fn Scanner.set_keys_on(edit self, pins: u16) uses nothing {
     }
   }
 
-  claim @history.readings == old @history.readings
-    and @is_set_up == old @is_set_up
-    and @is_in_outage == old @is_in_outage
-    and @last_success == old @last_success
-    and @retry_delay == old @retry_delay
+  claim @history.readings == old @history.readings and match old @schedule.last_scan {
+    :succeeded(success) => @last_began() == success.began
+    last_scan => @schedule.last_scan == last_scan
+  }
 
   // A key that's off is owed an event just if it was already, or is pressed.
   claim every pin: Pin {
@@ -248,7 +223,7 @@ pub fn Scanner.set_keys_on(edit self, pins: u16) uses nothing {
   claim every pin: Pin {
     if is_set(@keypad.on, pin) and not is_set(old @keypad.on, pin) {
       @history.on_since[pin] == @history.readings.size
-        and if (old self).is_owed(pin) or @is_in_outage {
+        and if (old self).is_owed(pin) or @schedule.last_scan is :failed(_) {
           @is_owed(pin)
         } else {
           @keypad.keys[pin] == Key {} and @timers.keys[pin] == timers.Timer {}
@@ -272,12 +247,12 @@ pub fn Scanner.set_keys_on(edit self, pins: u16) uses nothing {
   if (pins & @keypad.wired) == @keypad.on { return }
   @history = proof_only(@history.only_of(@keypad.on))
   was_on = @keypad.on
-  @keypad.set_on(pins, @is_in_outage)
+  @keypad.set_on(pins, is_in_outage: @schedule.last_scan is :failed(_))
   @timers.restart(was_on ^ @keypad.on)
-  @mask_written = none
+  @schedule.forget_mask()
 
   // After a failure, the retry keeps its time.
-  if @is_set_up { @next_scan = MonotonicTime.distant_past() }
+  if @schedule.last_scan is :succeeded(_) { @next_scan = MonotonicTime.distant_past() }
 }
 
 // Waits for an interrupt or the timer, and scans. If any keys are then unsettled, it goes on
@@ -304,7 +279,7 @@ pub fn Scanner.poll(edit self, report: fn(Event)) fails ScanError uses Clock, Ex
 
   // It never waits for an interrupt past the time of a scan, or leaves the next one due later.
   spec due = old @next_scan
-  spec interval = old @poll_interval
+  spec interval = old @schedule.poll_interval
   claim before Expander.wait_for_interrupt(limit) {
     last Clock.monotonic() returned now and (limit == 0s or is_on_time(now + limit, due, interval))
   } except [report, Expander]
@@ -428,7 +403,7 @@ fn Scanner.wait_and_scan(edit self) -> List<Event> {
 
   // A scan is only put off if the deadline is near.
   claim before Scanner.put_off_scan(_) {
-    last time_to_deadline() returned left and left <= old @scan_allowance
+    last time_to_deadline() returned left and left <= old @schedule.allowance
   } except [Expander]
 
   limit = max(@next_scan - Clock.monotonic(), 0s)
@@ -441,8 +416,8 @@ fn Scanner.wait_and_scan(edit self) -> List<Event> {
   }
 
   // A retry that's due as its poll begins has all the time that the next poll could give it.
-  is_retry_due = not @is_set_up and limit == 0s
-  if not is_retry_due and time_to_deadline() <= @scan_allowance { fail @put_off_scan() }
+  is_retry_due = @schedule.last_scan is not :succeeded(_) and limit == 0s
+  if not is_retry_due and time_to_deadline() <= @schedule.allowance { fail @put_off_scan() }
   @scan()
 }
 
@@ -456,11 +431,12 @@ fn Scanner.put_off_scan(edit self) -> ScanError {
 
   // The scan is due at once, and the next poll makes it however little time it has. So an allowance
   // that's too large, as it is after one slow scan, can't put it off for good.
-  claim identical(self, Scanner { ..old self, next_scan: @next_scan, scan_allowance: 0s })
+  claim identical(self, Scanner { ..old self, next_scan: @next_scan, schedule: @schedule })
+  claim @schedule.allowance == 0s and @schedule.last_scan == old @schedule.last_scan
   claim @next_scan <= old @next_scan and any Clock.monotonic() returned now { @next_scan <= now }
 
   @next_scan = min(@next_scan, Clock.monotonic())
-  @scan_allowance = 0s
+  @schedule.forget_allowance()
 
   // If an earlier wait ended at the deadline, this one calls that a cancel, so ask for the reason.
   _ = tasks.sleep(forever)
@@ -485,8 +461,8 @@ pub fn Scanner.scan(edit self) -> List<Event> fails ScanError uses Clock, Expand
       and every pin: Pin { not is_set(@keypad.on, pin) or @is_owed(pin) }
   }
 
-  // The outage that a failed scan may mean lasts until a scan succeeds.
-  claim @is_in_outage == fails
+  // It remembers how it went, so the outage that a failure may mean lasts until a scan succeeds.
+  claim if fails { @schedule.last_scan is :failed(_) } else { @has_succeeded() }
 
   // A key that's off gives no event, and nothing that's read or fails changes it.
   claim if succeeds {
@@ -572,7 +548,7 @@ pub fn Scanner.scan(edit self) -> List<Event> fails ScanError uses Clock, Expand
   claim if succeeds {
     scan_began() is some(began)
       and @history.readings.last() is some(reading)
-      and @last_success == began
+      and @last_began() == began
       and (every pin: Pin { @key_scan(old self, began, reading, pin).keeps_time() })
       and every event: Event {
         if event.is_timed() {
@@ -589,9 +565,13 @@ pub fn Scanner.scan(edit self) -> List<Event> fails ScanError uses Clock, Expand
         has_stayed_low = (old self).is_pressed(pin)
           and history.stayed_low(@history.readings, @history.on_since[pin], @keypad.on, pin)
 
-        @held_time(pin)
-          == (old self).held_time(pin)
-            + if has_stayed_low { @last_success - old @last_success } else { 0s }
+        if has_stayed_low {
+          @last_began() is some(began)
+            and (old self).last_began() is some(began_before)
+            and @held_time(pin) == (old self).held_time(pin) + (began - began_before)
+        } else {
+          @held_time(pin) == (old self).held_time(pin)
+        }
       }
     }
   }
@@ -644,9 +624,8 @@ pub fn Scanner.scan(edit self) -> List<Event> fails ScanError uses Clock, Expand
   claim (fails :canceled) == has_cancel() except [Expander]
 
   // The first scan, and the one after a failure, enable the keys' interrupts before they read.
-  claim @is_set_up == succeeds
   claim before Expander.read_capture() {
-    old @is_set_up or Expander.write_interrupt_mask(old @keypad.on) returned :done
+    (old self).has_succeeded() or Expander.write_interrupt_mask(old @keypad.on) returned :done
   } except [Expander]
 
   // So does the first since the keys that are on changed, one that begins a second or more after
@@ -655,16 +634,17 @@ pub fn Scanner.scan(edit self) -> List<Event> fails ScanError uses Clock, Expand
     Expander,
   ]
   claim scan_began() is some(began)
-    and if not old @is_set_up or old @mask_written is not some(written) or began - written >= 1s {
-      @mask_written == began
+    and if (old self).mask_written() is not some(written) or began - written >= 1s {
+      (fails or @mask_written() == began)
         and Expander.write_interrupt_mask called
         and (fails or Expander.write_interrupt_mask(old @keypad.on) returned :done)
     } else {
-      @mask_written == old @mask_written and Expander.write_interrupt_mask never called
+      (fails or @mask_written() == (old self).mask_written())
+        and Expander.write_interrupt_mask never called
     } except [Expander]
 
   // The next scan is due within the poll interval, and as soon as any key could settle.
-  spec interval = old @poll_interval
+  spec interval = old @schedule.poll_interval
   claim any Clock.monotonic() returned now { @next_scan <= now + interval } except [Expander]
   claim if succeeds {
     every pin: Pin {
@@ -680,7 +660,7 @@ pub fn Scanner.scan(edit self) -> List<Event> fails ScanError uses Clock, Expand
   claim if succeeds {
     every event: Event {
       if @timers.time_until(event, @keypad.keys) is some(left) {
-        @next_scan <= @last_success + left
+        @last_began() is some(began) and @next_scan <= began + left
       }
     }
   }
@@ -691,21 +671,11 @@ pub fn Scanner.scan(edit self) -> List<Event> fails ScanError uses Clock, Expand
   claim if fails {
     scan_began() is some(began)
       and @next_scan >= began + soonest
-      and (not old @is_set_up or @next_scan == began + soonest)
+      and (not (old self).has_succeeded() or @next_scan == began + soonest)
   } except [Expander]
 
-  // Until the scan has succeeded, the scanner is left as it has to be after a failure. A failed
-  // read can leave the interrupt line asserted, so the retry mustn't wait for an interrupt.
   began = Clock.monotonic()
-  @next_scan = began + min(@retry_delay, @poll_interval)
-  if @retry_delay < @poll_interval { @retry_delay *= 2 }
-
-  // An expander that stops answering may have lost power, and its interrupt mask with it.
-  was_set_up = replace(edit @is_set_up, false)
-  needs_mask =
-    not was_set_up or @mask_written is not some(written) or began - written >= mask_lifetime
-  if needs_mask { @mask_written = began }
-  (capture, error) = take_reading(if needs_mask { @keypad.on } else { none })
+  (capture, error) = take_reading(if @schedule.needs_mask(began) { @keypad.on } else { none })
   proof history.reading_keeps_keys_explained(@keypad, @history, capture.reading)
   proof history.state_shows_if_pin_stayed_low(@keypad, @history, capture.reading)
   @history = proof_only(@history.with_reading(capture.reading))
@@ -715,23 +685,15 @@ pub fn Scanner.scan(edit self) -> List<Event> fails ScanError uses Clock, Expand
 
   // After an error the levels are unknown, so no key settled and there's no event to lose here.
   if error is some(reason) {
-    // A whole scan may take longer than this one got, so the allowance grows until one fits.
-    @scan_allowance = max(@scan_allowance, (reading.ended - began) * 2)
-    @is_in_outage = true
+    @next_scan = @schedule.note_failure(began, reading.ended)
     fail reason
   }
 
-  @is_set_up = true
-  @is_in_outage = false
-  @retry_delay = first_retry_delay
-  @scan_allowance = (reading.ended - reading.started) * 2
+  timed = @timers.advance(keys_before, @keypad.keys, reading, @schedule.time_watched(began))
+  @schedule.note_success(began, reading)
 
-  // The time around a failed scan doesn't count, since the keys weren't watched in it.
-  elapsed = if was_set_up { began - @last_success } else { 0s }
-  @last_success = began
-  timed = @timers.advance(keys_before, @keypad.keys, reading, elapsed)
-
-  @next_scan = began + min(@poll_interval, @timers.time_to_next(@keypad.keys) else @poll_interval)
+  @next_scan = began
+    + min(@schedule.poll_interval, @timers.time_to_next(@keypad.keys) else @schedule.poll_interval)
   if @keypad.oldest_pending() is some(since) {
     @next_scan = min(@next_scan, since + @keypad.debounce)
   }
@@ -763,13 +725,27 @@ spec fn Scanner.key_scan(
   reading: Reading,
   pin: Pin,
 ) -> KeyScan {
-  elapsed = if start.is_set_up { began - start.last_success } else { 0s }
+  elapsed = if start.last_began() is some(began_before) { began - began_before } else { 0s }
   @timers.key_scan(start.timers, start.keypad.keys, @keypad.keys, reading, elapsed, pin)
 }
 
 spec fn has_read_low_and_still(pin: Pin) -> Bool {
   (any Expander.read_levels() returned :value(levels) { not is_set(levels, pin) })
     and any Expander.read_capture() returned :value(edges) { not is_set(edges, pin) }
+}
+
+// The last scan succeeded.
+spec fn Scanner.has_succeeded(self) -> Bool { @schedule.last_scan is :succeeded(_) }
+
+// When the last scan began, if it succeeded.
+spec fn Scanner.last_began(self) -> MonotonicTime? {
+  if @schedule.last_scan is :succeeded(success) { success.began } else { none }
+}
+
+// When the last scan that wrote the mask began, or none if a scan has failed or the keys that are
+// on have changed since.
+spec fn Scanner.mask_written(self) -> MonotonicTime? {
+  if @schedule.last_scan is :succeeded(success) { success.mask_written } else { none }
 }
 
 spec fn Scanner.is_owed(self, pin: Pin) -> Bool { @keypad.keys[pin].is_owed() }
