@@ -7,14 +7,14 @@ pub module
 
 must not panic
 
-part bus
+part bus, rules/scan_rules, rules/terms
 
 import tasks
 import ./debounce { Key }
-import ./history { History, held_level, is_in_order, is_set, kept_level }
+import ./rules/history { History, held_level, is_in_order, is_set, kept_level }
 import ./keypad { Capture, Keypad, Reading }
 import ./schedule { Schedule }
-import ./timed_rules { KeyScan }
+import ./rules/timed_rules { KeyScan }
 import ./timers { Timers, Timing }
 
 // One of the expander's pins, from 0 to 15.
@@ -447,241 +447,74 @@ fn Scanner.put_off_scan(edit self) -> ScanError {
 // events that are due. It's for a program with an event loop of its own, which has to call it on
 // each interrupt and at `next_scan`.
 pub fn Scanner.scan(edit self) -> List<Event> fails ScanError uses Clock, Expander {
-  // A key that's on and has an edge read is then owed an event, even if the scan fails.
-  claim every Expander.read_capture() returned answer {
-    every pin: Pin {
-      if is_set(old @keypad.on, pin) and may_have_edge(answer, pin) { @is_owed(pin) }
-    }
-  }
+  // rules/scan_rules.stet spells out each rule that's named here.
+  spec start = old self
 
-  // However a scan fails, it may have met an outage. Every key that's on is then owed a press, a
-  // release or a blip, and none is given until the bus has worked for the debounce time.
-  claim if fails {
-    @adds_blind_reading_to(old @history.readings)
-      and every pin: Pin { not is_set(@keypad.on, pin) or @is_owed(pin) }
-  }
+  // It writes the mask when that's needed, and then takes one reading.
+  claim @keeps_mask_fresh(start, has_failed: fails) except [Expander]
+  claim before Expander.write_interrupt_mask(_) { Expander.read_capture never called } except [
+    Expander,
+  ]
+  claim before Expander.read_capture() {
+    start.has_succeeded() or Expander.write_interrupt_mask(start.keypad.on) returned :done
+  } except [Expander]
 
-  // It remembers how it went, so the outage that a failure may mean lasts until a scan succeeds.
-  claim if fails { @schedule.last_scan is :failed(_) } else { @has_succeeded() }
+  claim take_reading.calls.size == 1 and @records_reading(start)
+  claim if succeeds {
+    @has_succeeded() and @adds_reading_to(start.history.readings)
+  } except [Expander]
 
-  // A key that's off gives no event, and nothing that's read or fails changes it.
+  // No edge is lost.
+  claim @owes_for_edges_read(start)
+  claim if succeeds { @keeps_or_reports_owed(start, result) }
+
+  // Presses and releases alternate, wait just for the debounce time, and come in order.
+  claim if succeeds { @reports_each_change(start, result) }
+  claim if succeeds { @presses_only_still_keys(start) }
+  claim if succeeds { @settles_only_after_debounce(result) }
+  claim if succeeds and is_in_order(@history.readings) { @settles_once_debounced() }
+  claim if succeeds { are_in_order(start, result) }
+
+  // A key that's off gives no event, and doesn't change.
   claim if succeeds {
     every event in result { is_set(@keypad.on, event.pin()) }
   }
 
-  claim every pin: Pin {
-    is_set(@keypad.on, pin)
-      or (@keypad.keys[pin] == old @keypad.keys[pin] and @timers.keys[pin] == old @timers.keys[pin])
-  }
+  claim @leaves_off_keys_alone(start)
 
-  // A key that was owed an event still is, unless this scan reports it.
+  // A timed event comes exactly when it's due, and never if its setting is off.
+  claim if succeeds { @follows_timed_rules(start, result) } except [Expander]
+  claim if succeeds { @counts_time_seen_low(start) }
+  claim if succeeds { @tracks_faulty_keys(start, result) }
+  claim if succeeds { @reports_holds_only_in_a_press(start, result) }
   claim if succeeds {
-    every pin: Pin {
-      keypad.keeps_owed(old @keypad.keys[pin], @keypad.keys[pin], pin, result)
-    }
+    every event in result { timed_rules.is_enabled(event, start.timers.timing) }
   }
 
-  // A key's state changes exactly when one event says so, so presses and releases alternate.
-  claim if succeeds {
-    every pin: Pin {
-      keypad.reports_change((old self).is_pressed(pin), @is_pressed(pin), pin, result)
-    }
-  }
+  // The next scan is due within the poll interval, and as soon as any key could have an event.
+  spec interval = start.schedule.poll_interval
+  claim any Clock.monotonic() returned now { @next_scan <= now + interval } except [Expander]
+  claim if succeeds { @is_due_for_debounce() }
+  claim if succeeds { @is_due_for_timed_events() }
 
-  // Presses, releases and blips are in the order in which their pins came to rest, and then in the
-  // pins' order. The timed events follow in the pins' order, so each key has at most one.
-  claim if succeeds {
-    every later in 0..result.size {
-      every earlier in 0..later { (old @keypad).comes_before(result[earlier], result[later]) }
-    }
-  }
-
-  // A key is never pressed by a scan that saw its pin high or moving.
-  claim if succeeds {
-    every pin: Pin {
-      if @is_pressed(pin) and not (old self).is_pressed(pin) { has_read_low_and_still(pin) }
-    }
-  }
-
-  // It takes one reading, and adds just that to the history.
-  claim take_reading.calls.size == 1
-  claim every take_reading(_) returned taken {
-    @history.readings == old @history.readings + [taken.0.reading]
-  }
-
-  claim if succeeds { @adds_reading_to(old @history.readings) } except [Expander]
-
-  // A key settles only once its pin has kept the reported level for the debounce time, since the
-  // key was last turned on.
-  claim if succeeds {
-    every event in result {
-      event.is_timed()
-        or held_level(
-          @history.readings,
-          @history.on_since[event.pin()],
-          event.pin(),
-          @is_pressed(event.pin()),
-          @keypad.debounce,
-        )
-    }
-  }
-
-  // And once it has, the key is reported as its pin is, whatever the other pins do.
-  claim if succeeds and is_in_order(@history.readings) {
-    every pin: Pin {
-      every is_low: Bool {
-        if is_set(@keypad.on, pin)
-            and held_level(
-              @history.readings,
-              @history.on_since[pin],
-              pin,
-              is_low,
-              @keypad.debounce,
-            ) {
-          @is_settled(pin, is_low)
-        }
-      }
-    }
-  }
-
-  // Each key's times grow by the rules, and a timed event is given exactly when it's due.
-  claim if succeeds {
-    scan_began() is some(began)
-      and @history.readings.last() is some(reading)
-      and @last_began() == began
-      and (every pin: Pin { @key_scan(old self, began, reading, pin).keeps_time() })
-      and every event: Event {
-        if event.is_timed() {
-          result.has(event) == @key_scan(old self, began, reading, event.pin()).gives(event)
-        }
-      }
-  } except [Expander]
-
-  // By the readings alone: a pressed key's held time grows by the time since the scan before, just
-  // if it was on for both, and its pin was seen to stay low from one to the other.
-  claim if succeeds {
-    every pin: Pin {
-      if @is_pressed(pin) {
-        has_stayed_low = (old self).is_pressed(pin)
-          and history.stayed_low(@history.readings, @history.on_since[pin], @keypad.on, pin)
-
-        if has_stayed_low {
-          @last_began() is some(began)
-            and (old self).last_began() is some(began_before)
-            and @held_time(pin) == (old self).held_time(pin) + (began - began_before)
-        } else {
-          @held_time(pin) == (old self).held_time(pin)
-        }
-      }
-    }
-  }
-
-  // A key is stuck from that report until its release, and chattering from that one until it
-  // settles.
-  claim if succeeds {
-    every pin: Pin {
-      @is_stuck(pin)
-          == (result.has(:stuck(pin))
-            or ((old self).is_stuck(pin) and not result.has(:released(pin))))
-        and @is_chattering(pin)
-          == (result.has(:chattering(pin))
-            or ((old self).is_chattering(pin) and not keypad.has_event(pin, result)))
-    }
-  }
-
-  // Nothing repeats once the finger has lifted, or is reported as held before its press or after
-  // it's stuck.
-  claim if succeeds {
-    every event in result {
-      if event is :long_press(pin) | :repeat(pin) | :stuck(pin) {
-        (old self).is_pressed(pin)
-          and @is_pressed(pin)
-          and not (old self).is_stuck(pin)
-          and has_read_low_and_still(pin)
-      }
-    }
-  }
-
-  // A timed event whose setting is off never comes.
-  claim if succeeds {
-    every event in result { timed_rules.is_enabled(event, old @timers.timing) }
-  }
-
-  // A dead bus makes no key stuck or chattering, and brings none nearer to that.
-  claim if fails { identical(@timers, old @timers) }
-
-  // A failure, which returns no events, settles no key.
-  claim if fails {
-    every pin: Pin {
-      @is_pressed(pin) == (old self).is_pressed(pin)
-        and (@is_owed(pin) or not (old self).is_owed(pin))
-    }
-  }
-
-  // It fails exactly when a transfer goes wrong, and says how.
+  // It fails exactly when a transfer goes wrong, and says how. That counts as an edge on every key
+  // that's on, settles none, and brings none nearer to being stuck or chattering.
   claim (fails :bus_failed) == has_bus_fault() except [Expander]
   claim (fails :timed_out) == has_timeout() except [Expander]
   claim (fails :canceled) == has_cancel() except [Expander]
-
-  // The first scan, and the one after a failure, enable the keys' interrupts before they read.
-  claim before Expander.read_capture() {
-    (old self).has_succeeded() or Expander.write_interrupt_mask(old @keypad.on) returned :done
-  } except [Expander]
-
-  // So does the first since the keys that are on changed, one that begins a second or more after
-  // the last that did, and no other.
-  claim before Expander.write_interrupt_mask(_) { Expander.read_capture never called } except [
-    Expander,
-  ]
-  claim scan_began() is some(began)
-    and if (old self).mask_written() is not some(written) or began - written >= 1s {
-      (fails or @mask_written() == began)
-        and Expander.write_interrupt_mask called
-        and (fails or Expander.write_interrupt_mask(old @keypad.on) returned :done)
-    } else {
-      (fails or @mask_written() == (old self).mask_written())
-        and Expander.write_interrupt_mask never called
-    } except [Expander]
-
-  // The next scan is due within the poll interval, and as soon as any key could settle.
-  spec interval = old @schedule.poll_interval
-  claim any Clock.monotonic() returned now { @next_scan <= now + interval } except [Expander]
-  claim if succeeds {
-    every pin: Pin {
-      if @keypad.keys[pin].pending is some(pending) {
-        @next_scan <= pending.since + old @keypad.debounce
-      } else {
-        not (is_set(@keypad.on, pin) and @is_owed(pin))
-      }
-    }
-  }
-
-  // It's also due as soon as any settled key's long press, repeat or stuck report is.
-  claim if succeeds {
-    every event: Event {
-      if @timers.time_until(event, @keypad.keys) is some(left) {
-        @last_began() is some(began) and @next_scan <= began + left
-      }
-    }
-  }
-
-  // One failure doesn't leave the keypad deaf, and no run of them has the bus tried in a tight
-  // loop.
-  spec soonest = min(5ms, interval)
-  claim if fails {
-    scan_began() is some(began)
-      and @next_scan >= began + soonest
-      and (not (old self).has_succeeded() or @next_scan == began + soonest)
-  } except [Expander]
+  claim if fails { @counts_an_outage(start) }
+  claim if fails { @settles_no_key(start) and identical(@timers, start.timers) }
+  claim if fails { @is_due_for_retry(start) } except [Expander]
 
   began = Clock.monotonic()
   (capture, error) = take_reading(if @schedule.needs_mask(began) { @keypad.on } else { none })
-  proof history.reading_keeps_keys_explained(@keypad, @history, capture.reading)
-  proof history.state_shows_if_pin_stayed_low(@keypad, @history, capture.reading)
-  @history = proof_only(@history.with_reading(capture.reading))
-  keys_before = @keypad.keys
   reading = capture.reading
-  events = @keypad.merge(capture)
+  proof history.reading_keeps_keys_explained(@keypad, @history, reading)
+  proof history.state_shows_if_pin_stayed_low(@keypad, @history, reading)
+  @history = proof_only(@history.with_reading(reading))
+
+  keys_before = @keypad.keys
+  settled = @keypad.merge(capture)
 
   // After an error the levels are unknown, so no key settled and there's no event to lose here.
   if error is some(reason) {
@@ -691,133 +524,8 @@ pub fn Scanner.scan(edit self) -> List<Event> fails ScanError uses Clock, Expand
 
   timed = @timers.advance(keys_before, @keypad.keys, reading, @schedule.time_watched(began))
   @schedule.note_success(began, reading)
+  @next_scan = @schedule.next_due(began, @keypad, @timers)
 
-  @next_scan = began
-    + min(@schedule.poll_interval, @timers.time_to_next(@keypad.keys) else @schedule.poll_interval)
-  if @keypad.oldest_pending() is some(since) {
-    @next_scan = min(@next_scan, since + @keypad.debounce)
-  }
-
-  // Only the first list has releases, and only the second has stuck reports.
-  prove every pin: Pin {
-    (events + timed).has(:released(pin)) == (keys_before[pin].is_pressed and not @is_pressed(pin))
-      and (events + timed).has(:stuck(pin)) == timed.has(:stuck(pin))
-  }
-
-  // Only the first list settles keys, and only the second reports chatter.
-  prove every pin: Pin {
-    keypad.has_event(pin, events + timed) == keypad.has_event(pin, events)
-      and (events + timed).has(:chattering(pin)) == timed.has(:chattering(pin))
-  }
-
-  events + timed
-}
-
-// A scan begins by reading the clock.
-spec fn scan_began() -> MonotonicTime? { Clock.monotonic.calls.first()?.result }
-
-// One key's part in a successful scan from `start` to this. No time counts if the one before
-// failed.
-spec fn Scanner.key_scan(
-  self,
-  start: Scanner,
-  began: MonotonicTime,
-  reading: Reading,
-  pin: Pin,
-) -> KeyScan {
-  elapsed = if start.last_began() is some(began_before) { began - began_before } else { 0s }
-  @timers.key_scan(start.timers, start.keypad.keys, @keypad.keys, reading, elapsed, pin)
-}
-
-spec fn has_read_low_and_still(pin: Pin) -> Bool {
-  (any Expander.read_levels() returned :value(levels) { not is_set(levels, pin) })
-    and any Expander.read_capture() returned :value(edges) { not is_set(edges, pin) }
-}
-
-// The last scan succeeded.
-spec fn Scanner.has_succeeded(self) -> Bool { @schedule.last_scan is :succeeded(_) }
-
-// When the last scan began, if it succeeded.
-spec fn Scanner.last_began(self) -> MonotonicTime? {
-  if @schedule.last_scan is :succeeded(success) { success.began } else { none }
-}
-
-// When the last scan that wrote the mask began, or none if a scan has failed or the keys that are
-// on have changed since.
-spec fn Scanner.mask_written(self) -> MonotonicTime? {
-  if @schedule.last_scan is :succeeded(success) { success.mask_written } else { none }
-}
-
-spec fn Scanner.is_owed(self, pin: Pin) -> Bool { @keypad.keys[pin].is_owed() }
-
-spec fn Scanner.held_time(self, pin: Pin) -> Duration { @timers.keys[pin].hold.time }
-
-spec fn Scanner.due_at(self, event: Event) -> Duration? {
-  timed_rules.due_at(event, @timers.keys[event.pin()].hold, @timers.timing)
-}
-
-spec fn Scanner.is_settled(self, pin: Pin, is_low: Bool) -> Bool {
-  @is_pressed(pin) == is_low and not @is_owed(pin)
-}
-
-// The history has one more reading, which has the levels and ended during this call.
-spec fn Scanner.adds_reading_to(self, earlier: [Reading]) -> Bool {
-  @history.readings.size == earlier.size + 1
-    and earlier.is_prefix_of(@history.readings)
-    and @history.readings[earlier.size].levels is not none
-    and any Clock.monotonic() returned now { now == @history.readings[earlier.size].ended }
-}
-
-spec fn Scanner.adds_blind_reading_to(self, earlier: [Reading]) -> Bool {
-  @history.readings.size == earlier.size + 1
-    and earlier.is_prefix_of(@history.readings)
-    and history.is_blind(@history.readings[earlier.size])
-}
-
-spec fn may_have_edge(answer: Expander.read_capture, pin: Pin) -> Bool {
-  if answer is :value(edges) { is_set(edges, pin) } else { true }
-}
-
-// The reading has the expander's answers. If any transfer went wrong, it has an edge on every pin
-// and no levels.
-spec fn is_as_answered(reading: Reading) -> Bool {
-  match reading.levels {
-    some(levels) => not has_failed_transfer()
-      and Expander.read_capture returned _
-      and (every Expander.read_capture() returned answer { answer == :value(reading.edges) })
-      and any Expander.read_levels() returned :value(bits) { bits == levels }
-    none => has_failed_transfer()
-      and reading.edges == 0xffff
-      and not Expander.read_levels returned :value(_)
-  }
-}
-
-// Some transfer ended without its answer, whatever the reason.
-spec fn has_failed_transfer() -> Bool {
-  (any Expander.read_capture() returned answer { answer is not :value(_) })
-    or (any Expander.read_levels() returned answer { answer is not :value(_) })
-    or any Expander.write_interrupt_mask(_) returned answer { answer is not :done }
-}
-
-spec fn has_bus_fault() -> Bool {
-  Expander.read_capture returned :failed | :malformed
-    or Expander.read_levels returned :failed | :malformed
-    or Expander.write_interrupt_mask returned :failed | :malformed
-    or any Expander.wait_for_interrupt(limit) returned :malformed { limit > 0s }
-}
-
-spec fn has_timeout() -> Bool {
-  Expander.read_capture returned :timed_out
-    or Expander.read_levels returned :timed_out
-    or Expander.write_interrupt_mask returned :timed_out
-    or Expander.wait_for_interrupt returned :timed_out
-    or Scanner.put_off_scan returned :timed_out
-}
-
-spec fn has_cancel() -> Bool {
-  Expander.read_capture returned :canceled
-    or Expander.read_levels returned :canceled
-    or Expander.write_interrupt_mask returned :canceled
-    or Expander.wait_for_interrupt returned :canceled
-    or Scanner.put_off_scan returned :canceled
+  proof join_keeps_kinds_apart(settled, timed)
+  settled + timed
 }

@@ -3,8 +3,8 @@
 
 must not panic
 
-import ./keypad { Reading }
-import ./timers { PositiveTime }
+import ./keypad { Keypad, Reading }
+import ./timers { PositiveTime, Timers }
 
 // How soon a scan that failed is tried again, if it's the first failure in a row.
 const first_retry_delay = 5ms
@@ -67,6 +67,18 @@ pub fn Schedule.time_watched(self, now: MonotonicTime) -> Duration {
 pub fn Schedule.note_success(edit self, began: MonotonicTime, reading: Reading) {
   @last_scan = :succeeded(Success { began, mask_written: @trusted_mask(began) else began })
   @allowance = (reading.ended - reading.started) * 2
+}
+
+// When the next scan is due after one that succeeded. That's within the poll interval, and as soon
+// as any key could settle or have a timed event.
+pub fn Schedule.next_due(
+  self,
+  began: MonotonicTime,
+  keypad: Keypad,
+  timers: Timers,
+) -> MonotonicTime {
+  due = began + min(@poll_interval, timers.time_to_next(keypad.keys) else @poll_interval)
+  if keypad.oldest_pending() is some(since) { min(due, since + keypad.debounce) } else { due }
 }
 
 // Returns when to try again. A failed read can leave the interrupt line asserted, so the retry

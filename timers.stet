@@ -4,7 +4,7 @@ must not panic
 
 import ./debounce { Key, Sample }
 import ./keypad { Event, Pin, Reading, has_pin, pin_count }
-import ./timed_rules { KeyScan, due_at, is_enabled }
+import ./rules/timed_rules { KeyScan, due_at, is_enabled }
 
 pub type PositiveTime = Duration where it > 0s
 

@@ -1,10 +1,10 @@
 // The rules for the timed events. This is only for proofs. It works out the times and reads the
 // bits for itself, so that a slip in timers.stet can't change what's claimed of it.
 
-import ./debounce { Key }
+import ../debounce { Key }
 import ./history { is_set }
-import ./keypad { Event, Pin, Reading }
-import ./timers { Hold, Timer, Timing, Unrest }
+import ../keypad { Event, Pin, Reading }
+import ../timers { Hold, Timer, Timing, Unrest }
 
 // One key and its timer, on each side of a successful scan.
 pub data KeyScan {

@@ -1,8 +1,8 @@
 // What a scanner's readings so far say about each key. This is only for proofs. It reads the bits
 // and times for itself, so that a slip in the code can't change what's claimed of it.
 
-import ./debounce { Key }
-import ./keypad { Keypad, Pin, Reading }
+import ../debounce { Key }
+import ../keypad { Keypad, Pin, Reading }
 
 pub spec fn is_set(bits: u16, pin: Pin) -> Bool { ((bits >> pin) & 1) == 1 }
 
