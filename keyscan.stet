@@ -1,20 +1,21 @@
 // Scans the keys behind a serial I/O expander, debounces them, and reports presses and releases.
 //
-// A claim with `except [Expander]` is about the scanner's own calls. That leaves a board's provider
-// free to make others, such as to read the clock.
+// This file has the public calls and their claims. A claim with `except [Expander]` is about the
+// scanner's own calls. That leaves a board's provider free to make others, such as to read the
+// clock.
 
 pub module
 
 must not panic
 
-part bus, rules/scan_rules, rules/terms
+part bus, polling, rules/poll_rules, rules/scan_rules, rules/switch_rules, rules/terms
 
 import tasks
 import ./debounce { Key }
-import ./rules/history { History, held_level, is_in_order, is_set, kept_level }
 import ./keypad { Capture, Keypad, Reading }
-import ./schedule { Schedule }
+import ./rules/history { History, held_level, is_in_order, is_set, kept_level }
 import ./rules/timed_rules { KeyScan }
+import ./schedule { Schedule }
 import ./timers { Timers, Timing }
 
 // One of the expander's pins, from 0 to 15.
@@ -116,7 +117,7 @@ pub unique type Scanner {
   claim every pin: Pin { timed_rules.fits(@timers.keys[pin], @keypad.keys[pin]) }
 
   // The last reading has the levels just if its scan succeeded.
-  claim @has_succeeded() == (@history.readings.last()?.levels is not none)
+  claim (@schedule.last_scan is :succeeded(_)) == (@history.readings.last()?.levels is not none)
 
   // The settings never change.
   claim every method {
@@ -180,69 +181,13 @@ pub fn Scanner.keys_on(self) -> u16 { @keypad.on }
 pub fn Scanner.set_keys_on(edit self, pins: u16) uses nothing {
   claim @keys_on() == (pins & old @keypad.wired)
 
-  // Giving the keys that are already on changes nothing. Otherwise the next scan writes the mask,
-  // and is due at once unless it's a retry.
-  claim if @keys_on() == (old self).keys_on() {
-    identical(self, old self)
-  } else {
-    @mask_written() is none
-      and @next_scan
-        == if (old self).has_succeeded() { MonotonicTime.distant_past() } else { old @next_scan }
-  }
-
-  // No edge is lost, and no key is pressed or released without an event.
-  claim every pin: Pin {
-    @is_pressed(pin) == (old self).is_pressed(pin)
-      and @is_stuck(pin) == (old self).is_stuck(pin)
-      and (@is_owed(pin) or not (old self).is_owed(pin))
-  }
-
-  // A key that stays on is left alone, and so is all that its times are worked out from.
-  claim every pin: Pin {
-    if is_set(old @keypad.on, pin) and is_set(@keypad.on, pin) {
-      @keypad.keys[pin] == old @keypad.keys[pin]
-        and @timers.keys[pin] == old @timers.keys[pin]
-        and @history.on_since[pin] == old @history.on_since[pin]
-    }
-  }
-
-  claim @history.readings == old @history.readings and match old @schedule.last_scan {
-    :succeeded(success) => @last_began() == success.began
-    last_scan => @schedule.last_scan == last_scan
-  }
-
-  // A key that's off is owed an event just if it was already, or is pressed.
-  claim every pin: Pin {
-    if not is_set(@keypad.on, pin) {
-      @is_owed(pin) == ((old self).is_owed(pin) or @is_pressed(pin)) and not @is_chattering(pin)
-    }
-  }
-
-  // One that's turned on has no history, so nothing that its pin did before can press it. It's as
-  // good as new, unless it's owed an event from before or for an outage.
-  claim every pin: Pin {
-    if is_set(@keypad.on, pin) and not is_set(old @keypad.on, pin) {
-      @history.on_since[pin] == @history.readings.size
-        and if (old self).is_owed(pin) or @schedule.last_scan is :failed(_) {
-          @is_owed(pin)
-        } else {
-          @keypad.keys[pin] == Key {} and @timers.keys[pin] == timers.Timer {}
-        }
-    }
-  }
-
-  // The finger on it may be a new one, so it has no held time, and any repeat waits for its delay.
-  claim every pin: Pin {
-    if is_set(@keypad.on, pin) and not is_set(old @keypad.on, pin) {
-      @held_time(pin) == 0s
-        and if @due_at(:repeat(pin)) is some(due) { due == @timers.timing.repeat?.delay }
-    }
-  }
-
-  // No key gains a second long press, or loses one that it has to come.
-  claim every pin: Pin {
-    @due_at(:long_press(pin)) == (old self).due_at(:long_press(pin))
-  }
+  // rules/switch_rules.stet spells out each rule that's named here.
+  spec start = old self
+  claim if @keys_on() == start.keys_on() { identical(self, start) } else { @is_due_for_mask(start) }
+  claim @keeps_last_scan(start)
+  claim @keeps_each_press_and_edge(start)
+  claim @keeps_long_presses(start)
+  claim every pin: Pin { @follows_switch(start, pin) }
 
   if (pins & @keypad.wired) == @keypad.on { return }
   @history = proof_only(@history.only_of(@keypad.on))
@@ -265,6 +210,8 @@ pub fn Scanner.set_keys_on(edit self, pins: u16) uses nothing {
 // A scan that the task's deadline might cut short is left to the next poll, and this one fails with
 // `:timed_out` when the deadline comes.
 pub fn Scanner.poll(edit self, report: fn(Event)) fails ScanError uses Clock, Expander, tasks {
+  // rules/poll_rules.stet spells out each rule that's named here.
+
   // `report` gets every event of every scan, once and in order, even if the poll then fails.
   claim reported(report_one.calls) == scanned(Scanner.scan.calls) except [report]
 
@@ -300,13 +247,7 @@ pub fn Scanner.poll(edit self, report: fn(Event)) fails ScanError uses Clock, Ex
   }
 
   claim if succeeds and is_clock_steady() and is_in_order(@history.readings) {
-    every pin: Pin {
-      every is_low: Bool {
-        if is_set(@keypad.on, pin) and kept_level(@history.readings, pin, is_low, first) {
-          @is_settled(pin, is_low)
-        }
-      }
-    }
+    @is_in_line_since(first)
   } except [report, Expander]
 
   first_events = @wait_and_scan()
@@ -330,119 +271,6 @@ pub fn Scanner.poll(edit self, report: fn(Event)) fails ScanError uses Clock, Ex
   proof history.is_in_line(@keypad, @history, first)
 }
 
-// Each key that was owed an event at the start, or has had an edge read since, still is or has had
-// one reported. So has each whose edge a failed transfer may have hidden.
-spec fn Scanner.has_kept_edges(self, start: Keypad) -> Bool {
-  every pin: Pin {
-    if start.keys[pin].is_owed() or (is_set(start.on, pin) and may_have_moved(pin)) {
-      @is_owed(pin) or keypad.has_event(pin, reported(report_one.calls))
-    }
-  }
-}
-
-spec fn may_have_moved(pin: Pin) -> Bool {
-  has_failed_transfer()
-    or any Expander.read_capture() returned answer { may_have_edge(answer, pin) }
-}
-
-spec fn Scanner.has_reported_changes(self, start: Keypad) -> Bool {
-  events = reported(report_one.calls)
-  every pin: Pin {
-    keypad.accounts_for(start.keys[pin].is_pressed, @is_pressed(pin), pin, events)
-  }
-}
-
-// A scan at `time` is no later than it was `due`, or else within `interval` of this call's scans.
-spec fn is_on_time(time: MonotonicTime, due: MonotonicTime, interval: Duration) -> Bool {
-  time <= due
-    or (Scanner.scan called and any Clock.monotonic() returned now { time <= now + interval })
-}
-
-// At some point of this call, `time` hadn't come yet.
-spec fn was_before(time: MonotonicTime) -> Bool {
-  any Clock.monotonic() returned now { now < time }
-}
-
-// The clock didn't go back during this call.
-spec fn is_clock_steady() -> Bool {
-  after Clock.monotonic() returned earlier {
-    every Clock.monotonic() returned later { earlier <= later }
-  }
-}
-
-fn report_all(events: [Event], report: fn(Event)) {
-  claim reported(report_one.calls) == events except [report]
-
-  for at, event in events {
-    invariant reported(report_one.calls) == events[..at]
-
-    _ = report_one(event, report)
-  }
-}
-
-// A claim can't name the calls of `report`, so they all go through here. It can list this one's
-// results, which is why the event is returned.
-fn report_one(event: Event, report: fn(Event)) -> Event {
-  report(event)
-  event
-}
-
-spec fn reported(calls: [CallOf<report_one>]) -> [Event] { calls.filter_map(call => call.result) }
-
-spec fn scanned(calls: [CallOf<Scanner.scan>]) -> [Event] {
-  calls.flat_map(call => call.result else [])
-}
-
-fn Scanner.wait_and_scan(edit self) -> List<Event> {
-  // A wait ends when the next scan is due, whether or not an interrupt comes.
-  claim before Expander.wait_for_interrupt(limit) {
-    last Clock.monotonic() returned now and limit == max(old @next_scan - now, 0s)
-  } except [Expander]
-
-  claim if succeeds { @adds_reading_to(old @history.readings) } except [Expander]
-
-  // A scan is only put off if the deadline is near.
-  claim before Scanner.put_off_scan(_) {
-    last time_to_deadline() returned left and left <= old @schedule.allowance
-  } except [Expander]
-
-  limit = max(@next_scan - Clock.monotonic(), 0s)
-  match Expander.wait_for_interrupt(limit) {
-    :interrupt | :no_interrupt => {}
-
-    // There was nothing to wait for, and a broken interrupt line mustn't stop the timer's scans.
-    :malformed if limit == 0s => {}
-    answer => fail error_for(answer is :timed_out, answer is :canceled)
-  }
-
-  // A retry that's due as its poll begins has all the time that the next poll could give it.
-  is_retry_due = @schedule.last_scan is not :succeeded(_) and limit == 0s
-  if not is_retry_due and time_to_deadline() <= @schedule.allowance { fail @put_off_scan() }
-  @scan()
-}
-
-// A claim can't name the functions of `tasks`, but it can name this.
-fn time_to_deadline() -> Duration { tasks.deadline_left() }
-
-// Leaves a scan to the next poll, since cutting it short would restart every key's debounce time.
-// Waits for the deadline, and returns how that ended.
-fn Scanner.put_off_scan(edit self) -> ScanError {
-  claim result is :timed_out | :canceled
-
-  // The scan is due at once, and the next poll makes it however little time it has. So an allowance
-  // that's too large, as it is after one slow scan, can't put it off for good.
-  claim identical(self, Scanner { ..old self, next_scan: @next_scan, schedule: @schedule })
-  claim @schedule.allowance == 0s and @schedule.last_scan == old @schedule.last_scan
-  claim @next_scan <= old @next_scan and any Clock.monotonic() returned now { @next_scan <= now }
-
-  @next_scan = min(@next_scan, Clock.monotonic())
-  @schedule.forget_allowance()
-
-  // If an earlier wait ended at the deadline, this one calls that a cancel, so ask for the reason.
-  _ = tasks.sleep(forever)
-  if tasks.cancel_reason() is none | some(:timed_out) { :timed_out } else { :canceled }
-}
-
 // Reads the expander once, and returns the events of the keys that have settled, and then the timed
 // events that are due. It's for a program with an event loop of its own, which has to call it on
 // each interrupt and at `next_scan`.
@@ -460,9 +288,7 @@ pub fn Scanner.scan(edit self) -> List<Event> fails ScanError uses Clock, Expand
   } except [Expander]
 
   claim take_reading.calls.size == 1 and @records_reading(start)
-  claim if succeeds {
-    @has_succeeded() and @adds_reading_to(start.history.readings)
-  } except [Expander]
+  claim if succeeds { @adds_reading_to(start.history.readings) } except [Expander]
 
   // No edge is lost.
   claim @owes_for_edges_read(start)
@@ -502,6 +328,7 @@ pub fn Scanner.scan(edit self) -> List<Event> fails ScanError uses Clock, Expand
   claim (fails :bus_failed) == has_bus_fault() except [Expander]
   claim (fails :timed_out) == has_timeout() except [Expander]
   claim (fails :canceled) == has_cancel() except [Expander]
+  claim @has_succeeded() == succeeds
   claim if fails { @counts_an_outage(start) }
   claim if fails { @settles_no_key(start) and identical(@timers, start.timers) }
   claim if fails { @is_due_for_retry(start) } except [Expander]
