@@ -115,6 +115,10 @@ data Tick { timer: Timer, event: Event? }
 // Returns the timer as it is after a successful scan, and what to report of it.
 fn Timer.step(self, change: Change, pin: Pin, timing: Timing) -> Tick {
   Change { was, now, elapsed, .. } = change
+
+  // Most keys are released and settled, and have neither time.
+  if not now.is_pressed and now.pending is none { return Tick { timer: Timer {}, event: none } }
+
   var hold = if now.is_pressed { @hold } else { Hold {} }
   if now.is_pressed and change.has_stayed_down() { hold.time += elapsed }
   var unrest = if now.pending is not none { @unrest } else { Unrest {} }
