@@ -1,19 +1,14 @@
 // How the scanner rides out bus faults and a loss of power, to the millisecond. Times are in ms
 // from the first poll, pins 3 and 5 have keys, and each transfer takes 1 ms.
 
-import keyscan { Event, PollInterval, Scanner, Settings }
-import ./bench { Bench }
-
-fn Bench.run(edit self, end: Int, poll_interval: PollInterval = 30ms) -> List<(Int, Event)> {
-  var scanner = Scanner(Settings { pins: 0b10_1000, poll_interval })
-  @poll_until(edit scanner, end)
-}
+import keyscan { Settings }
+import ./bench { Bench, two_keys, without_times }
 
 test "one failed read doesn't leave the keypad deaf for a long poll interval" {
   var bench = Bench()
   bench.hold(3, 100, 300)
   bench.failing_captures = [100]
-  expect bench.run(11_000, poll_interval: 10s)
+  expect bench.run(11_000, Settings { ..two_keys, poll_interval: 10s })
     == [(130, :pressed(3)), (130, :blip(5)), (324, :released(3))]
   expect bench.scans[..3] == [0, 100, 105]
 }
@@ -95,7 +90,8 @@ test "a second and a poll interval after any outages, a short tap is heard at on
   poll_interval = poll_gap + 1
   tap = power_is_back + 1000 + poll_interval + 3 + wait
   bench.hold(3, tap, tap + 40)
-  events = bench.run(tap + 100, poll_interval * 1ms).filter(((at, _)) => at >= tap)
-  expect events.map(((_, event)) => event) == [:pressed(3), :released(3)]
+  settings = Settings { ..two_keys, poll_interval: poll_interval * 1ms }
+  events = bench.run(tap + 100, settings).filter(((at, _)) => at >= tap)
+  expect without_times(events) == [:pressed(3), :released(3)]
   expect events[0].0 <= tap + 32 and events[1].0 <= tap + 40 + 32
 }

@@ -1,58 +1,28 @@
 // Turning keys off and on, to the millisecond. Times are in ms from the first poll, pins 3 and 5
 // have keys, and each transfer takes 1 ms. So a write of the mask lands 1 ms after it begins.
 
-import keyscan { Event, Expander, Pin, PositiveTime, Repeat, Scanner, Settings }
-import tasks
-import ./bench { Bench }
+import keyscan { Event, Pin, PositiveTime, Repeat, Scanner, Settings }
+import ./bench { Bench, two_keys, without_times }
 
 const key_3: u16 = 1 << 3
 const key_5: u16 = 1 << 5
 const both = key_3 | key_5
-const settings = Settings { pins: both }
 const long_presses = Settings { pins: both, long_press_time: 500ms }
-
-// Polls until `end`. Each switch gives the keys that are on from the poll that ends at its time.
-fn Bench.run(
-  edit self,
-  switches: [(Int, u16)],
-  end: Int,
-  chosen: Settings = settings,
-) -> List<(Int, Event)> {
-  var scanner = Scanner(chosen), events = List<(Int, Event)>()
-  for (at, pins) in switches {
-    events.append(@poll_until(edit scanner, at))
-    expect @now() == at
-    scanner.set_keys_on(pins)
-  }
-
-  events + @poll_until(edit scanner, end)
-}
-
-// Scans once, as a user's own loop would.
-fn Bench.scan_at(edit self, edit scanner: Scanner, at: Int) -> List<Event> {
-  _ = tasks.sleep((at - @now()) * 1ms)
-  with Expander = edit self { scanner.scan() }
-}
-
-// The pin changes every 1 ms from `from`, and is high again from `until` - 1.
-fn Bench.rattle(edit self, pin: Pin, from: Int, until: Int) {
-  for at in from..until by 2 { @hold(pin, at, at + 1) }
-}
 
 test "a key that's off is left out of the mask, and gives no events" {
   var bench = Bench()
   bench.hold(3, 100, 200)
   bench.hold(5, 300, 400)
-  expect bench.run([(62, key_5)], 900) == [(324, :pressed(5)), (424, :released(5))]
+  expect bench.run(900, switches: [(62, key_5)]) == [(324, :pressed(5)), (424, :released(5))]
   expect bench.mask_writes == [0, 62] and bench.masks == [both, key_5]
 }
 
 test "a key that's off causes no scan, and the timer's scans go on even if all are off" {
   var bench = Bench()
   on = each(key_5, 0)
-  bench.rattle(3, 100, 900)
-  if on == 0 { bench.rattle(5, 100, 900) }
-  expect bench.run([(62, on)], 1200) == []
+  bench.rattle(3, 100, 900, step: 1)
+  if on == 0 { bench.rattle(5, 100, 900, step: 1) }
+  expect bench.run(1200, switches: [(62, on)]) == []
   expect bench.scans == [0, 30, 60] + List.filled_by(39, index => 62 + index * 30)
   expect bench.mask_writes == [0, 62, 1082] and bench.masks == [both, on, on]
 }
@@ -60,18 +30,19 @@ test "a key that's off causes no scan, and the timer's scans go on even if all a
 test "a key that's held down when it's turned back on is pressed after the debounce time" {
   var bench = Bench()
   bench.hold(3, 100, 400)
-  expect bench.run([(62, key_5), (214, both)], 900) == [(239, :pressed(3)), (424, :released(3))]
+  expect bench.run(900, switches: [(62, key_5), (214, both)])
+    == [(239, :pressed(3)), (424, :released(3))]
   expect bench.mask_writes == [0, 62, 214] and bench.masks == [both, key_5, both]
 }
 
 test "a tap that was read while its key was off is never reported" {
   var bench = Bench()
   bench.hold(3, 100, 150)
-  expect bench.run([(62, key_5), (214, both)], 900) == []
+  expect bench.run(900, switches: [(62, key_5), (214, both)]) == []
 }
 
 test "an edge that's still in the capture when its key is turned back on is a blip" {
-  var bench = Bench(), scanner = Scanner(settings)
+  var bench = Bench(), scanner = Scanner(two_keys)
   bench.hold(3, 100, 150)
   expect bench.scan_at(edit scanner, 0) == []
   scanner.set_keys_on(key_5)
@@ -82,7 +53,7 @@ test "an edge that's still in the capture when its key is turned back on is a bl
 }
 
 test "a tap that ended while its key was on is dropped if the key is off at the next scan" {
-  var bench = Bench(), scanner = Scanner(settings), events = List<(Int, Event)>()
+  var bench = Bench(), scanner = Scanner(two_keys), events = List<(Int, Event)>()
   is_switched = each(false, true)
   bench.hold(3, 100, 300)
   for at in [0, 30, 60, 462, 492, 600, 630, 660] {
@@ -97,14 +68,14 @@ test "a tap that ended while its key was on is dropped if the key is off at the 
 test "turning a key off and on doesn't pause another's held time" {
   var bench = Bench()
   bench.hold(5, 100, 800)
-  expect bench.run([(304, key_5), (426, both)], 2000, long_presses)
+  expect bench.run(2000, long_presses, switches: [(304, key_5), (426, both)])
     == [(124, :pressed(5)), (624, :long_press(5)), (824, :released(5))]
 }
 
 test "a key that's off gets no blip for a failed transfer" {
   var bench = Bench()
   bench.go_dark(80ms, 140ms)
-  expect bench.run([(62, key_5)], 900) == [(182, :blip(5))]
+  expect bench.run(900, switches: [(62, key_5)]) == [(182, :blip(5))]
   expect bench.scans[..9] == [0, 30, 60, 62, 92, 97, 107, 127, 157]
   expect bench.mask_writes == [0, 62, 97, 107, 127, 157] and bench.masks.last() == key_5
 }
@@ -112,7 +83,7 @@ test "a key that's off gets no blip for a failed transfer" {
 test "a retry keeps its time when a key is turned on" {
   var bench = Bench()
   bench.go_dark(80ms, 140ms)
-  expect bench.run([(62, key_5), (108, both)], 900) == [(182, :blip(3)), (182, :blip(5))]
+  expect bench.run(900, switches: [(62, key_5), (108, both)]) == [(182, :blip(3)), (182, :blip(5))]
   expect bench.scans[..9] == [0, 30, 60, 62, 92, 97, 107, 127, 157]
   expect bench.mask_writes == [0, 62, 97, 107, 127, 157] and bench.masks.last() == both
 }
@@ -121,41 +92,41 @@ test "a tap isn't lost if its key was turned on in an outage, after the last fai
   var bench = Bench()
   bench.go_dark(80ms, 140ms)
   bench.hold(3, 130, 138)
-  expect bench.run([(62, key_5), (128, both)], 900) == [(182, :blip(3)), (182, :blip(5))]
+  expect bench.run(900, switches: [(62, key_5), (128, both)]) == [(182, :blip(3)), (182, :blip(5))]
 }
 
 test "a key that's turned on once the bus works again gets no blip for the outage" {
   var bench = Bench()
   bench.go_dark(80ms, 140ms)
-  expect bench.run([(62, key_5), (182, both)], 900) == [(182, :blip(5))]
+  expect bench.run(900, switches: [(62, key_5), (182, both)]) == [(182, :blip(5))]
 }
 
 test "giving the keys that are already on changes nothing, even with a pin that has no key" {
-  var bench = Bench(), scanner = Scanner(settings)
+  var bench = Bench(), scanner = Scanner(two_keys)
   expect scanner.keys_on() == both
-  expect bench.poll_until(edit scanner, 62) == []
+  expect bench.run_until(edit scanner, 62) == []
   scanner.set_keys_on(both | (1 << 7))
   expect scanner.keys_on() == both
-  expect bench.poll_until(edit scanner, 92) == []
+  expect bench.run_until(edit scanner, 92) == []
   expect bench.scans == [0, 30, 60, 90] and bench.mask_writes == [0]
 }
 
 test "a key can be turned off before the first scan" {
   var bench = Bench()
   bench.hold(3, 0, 100)
-  expect bench.run([(0, ~key_3)], 200) == []
+  expect bench.run(200, switches: [(0, ~key_3)]) == []
   expect bench.masks == [key_5]
 }
 
 test "a key that's turned off while it's pressed is released only once it's back on" {
-  var bench = Bench(), scanner = Scanner(settings)
+  var bench = Bench(), scanner = Scanner(two_keys)
   bench.hold(3, 100, 200)
   bench.hold(3, 400, 500)
-  expect bench.poll_until(edit scanner, 124) == [(124, :pressed(3))]
+  expect bench.run_until(edit scanner, 124) == [(124, :pressed(3))]
   scanner.set_keys_on(key_5)
-  expect bench.poll_until(edit scanner, 306) == [] and scanner.is_pressed(3)
+  expect bench.run_until(edit scanner, 306) == [] and scanner.is_pressed(3)
   scanner.set_keys_on(both)
-  expect bench.poll_until(edit scanner, 900)
+  expect bench.run_until(edit scanner, 900)
     == [(331, :released(3)), (424, :pressed(3)), (524, :released(3))]
 }
 
@@ -164,7 +135,7 @@ test "a key that's held while it's turned off and on isn't pressed twice, and is
   bench.hold(3, 100, 1500)
 
   // Its held time counts from the scan at 906.
-  expect bench.run([(304, key_5), (906, both)], 2000, long_presses)
+  expect bench.run(2000, long_presses, switches: [(304, key_5), (906, both)])
     == [(124, :pressed(3)), (931, :blip(3)), (1408, :long_press(3)), (1524, :released(3))]
 
   expect bench.scans.filter(at => 304 <= at <= 906)
@@ -176,7 +147,10 @@ fn run_second_touch(until: Int, long_press_time: PositiveTime) -> List<(Int, Eve
   var bench = Bench()
   bench.hold(3, 100, 700)
   bench.hold(3, 30_000, until)
-  bench.run([(574, key_5), (30_006, both)], 31_000, Settings { ..settings, long_press_time })
+  bench.run(31_000, Settings { ..two_keys, long_press_time }, switches: [
+    (574, key_5),
+    (30_006, both),
+  ])
 }
 
 test "a short tap isn't a long press because its key was turned off in an earlier press" {
@@ -195,19 +169,20 @@ test "a repeating key waits for its delay again when it's turned back on" {
   var bench = Bench()
   repeat = Repeat { pins: key_3, delay: 300ms, interval: 100ms }
   bench.hold(3, 100, 1500)
-  expect bench.run([(554, key_5), (1006, both)], 2000, Settings { ..settings, repeat }) == [
-    (124, :pressed(3)),
-    (424, :repeat(3)),
-    (524, :repeat(3)),
-    (1031, :blip(3)),
-    (1308, :repeat(3)),
-    (1408, :repeat(3)),
-    (1524, :released(3)),
-  ]
+  expect bench.run(2000, Settings { ..two_keys, repeat }, switches: [(554, key_5), (1006, both)])
+    == [
+      (124, :pressed(3)),
+      (424, :repeat(3)),
+      (524, :repeat(3)),
+      (1031, :blip(3)),
+      (1308, :repeat(3)),
+      (1408, :repeat(3)),
+      (1524, :released(3)),
+    ]
 }
 
 test "a key that's unsettled when it's turned off keeps its edge, but not its debounce time" {
-  var bench = Bench(), scanner = Scanner(settings)
+  var bench = Bench(), scanner = Scanner(two_keys)
   (until, event) = each((150, Event.blip(3)), (900, Event.pressed(3)))
   bench.hold(3, 100, until)
   expect bench.scan_at(edit scanner, 100) == []
@@ -219,12 +194,12 @@ test "a key that's unsettled when it's turned off keeps its edge, but not its de
 }
 
 test "a worn key stops chattering when it's turned off, and starts from zero when it's back on" {
-  var bench = Bench(), scanner = Scanner(Settings { ..settings, chatter_time: 50ms })
+  var bench = Bench(), scanner = Scanner(Settings { ..two_keys, chatter_time: 50ms })
   bench.fake.press(3, after: 100ms, bounces: 1000)
-  expect bench.poll_until(edit scanner, 200).map(((_, event)) => event) == [:chattering(3)]
+  expect without_times(bench.run_until(edit scanner, 200)) == [:chattering(3)]
   scanner.set_keys_on(key_5)
   expect not scanner.is_chattering(3)
-  expect bench.poll_until(edit scanner, 480) == []
+  expect bench.run_until(edit scanner, 480) == []
   scanner.set_keys_on(both)
   expect bench.scan_at(edit scanner, 600) == [] and bench.scan_at(edit scanner, 649) == []
   expect bench.scan_at(edit scanner, 652) == [:chattering(3)]
@@ -232,14 +207,14 @@ test "a worn key stops chattering when it's turned off, and starts from zero whe
 
 test "a jammed key is still stuck after it's turned off and on, and doesn't repeat again" {
   repeat = Repeat { pins: key_3, delay: 100ms, interval: 100ms }
-  var bench = Bench(), scanner = Scanner(Settings { ..settings, repeat, stuck_time: 150ms })
+  var bench = Bench(), scanner = Scanner(Settings { ..two_keys, repeat, stuck_time: 150ms })
   bench.hold(3, 100, 800)
-  expect bench.poll_until(edit scanner, 274)
+  expect bench.run_until(edit scanner, 274)
     == [(124, :pressed(3)), (224, :repeat(3)), (274, :stuck(3))]
   scanner.set_keys_on(key_5)
-  expect bench.poll_until(edit scanner, 306) == [] and scanner.is_stuck(3)
+  expect bench.run_until(edit scanner, 306) == [] and scanner.is_stuck(3)
   scanner.set_keys_on(both)
-  expect bench.poll_until(edit scanner, 900) == [(331, :blip(3)), (824, :released(3))]
+  expect bench.run_until(edit scanner, 900) == [(331, :blip(3)), (824, :released(3))]
   expect not scanner.is_stuck(3)
 }
 
@@ -249,11 +224,11 @@ test "any of sixteen keys can be turned off and on, and the others are still hea
   all_pins: List<Pin> = List.filled_by(16, pin => Pin(pin))
   for pin in all_pins { bench.hold(pin, 100, 400) }
   scanner.set_keys_on(~u16(1 << off))
-  expect bench.poll_until(edit scanner, 200).map(((_, event)) => event)
+  expect without_times(bench.run_until(edit scanner, 200))
     == all_pins.filter(pin => pin != off).map(pin => Event.pressed(pin))
 
   scanner.set_keys_on(0xffff)
-  expect bench.poll_until(edit scanner, 900).map(((_, event)) => event)
+  expect without_times(bench.run_until(edit scanner, 900))
     == [Event.pressed(off)] + all_pins.map(pin => Event.released(pin))
 }
 
@@ -262,7 +237,7 @@ test "a key that's turned off and on before every poll doesn't hold up another" 
   bench.hold(5, 100, 800)
   while bench.now() < 1000 {
     scanner.set_keys_on(scanner.keys_on() ^ key_3)
-    for (_, event) in bench.poll_until(edit scanner, bench.now() + 1) { events.push(event) }
+    events.append(without_times(bench.run_until(edit scanner, bench.now() + 1)))
   }
 
   expect events == [:pressed(5), :long_press(5), :released(5)]

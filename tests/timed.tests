@@ -1,21 +1,16 @@
 // The events that come from timing a key, to the millisecond. Times are in ms from the first poll,
 // pins 3 and 5 have keys, and each transfer takes 1 ms.
 
-import keyscan { Event, Expander, Pin, PositiveTime, Repeat, Scanner, Settings }
+import keyscan { Event, Expander, PositiveTime, Repeat, Scanner, Settings }
 import tasks
-import ./bench { Bench }
+import ./bench { Bench, two_keys, without_times }
 
 const settings = Settings {
-  pins: 0b10_1000,
+  ..two_keys,
   long_press_time: 500ms,
   repeat: Repeat { pins: 0b10_0000, delay: 300ms, interval: 100ms },
   stuck_time: 750ms,
   chatter_time: 200ms,
-}
-
-fn Bench.run(edit self, end: Int, chosen: Settings = settings) -> List<(Int, Event)> {
-  var scanner = Scanner(chosen)
-  @poll_until(edit scanner, end)
 }
 
 test "a long press comes on time, whatever the poll interval" {
@@ -36,7 +31,7 @@ test "each press has its own long press" {
   var bench = Bench()
   bench.hold(3, 100, 700)
   bench.hold(3, 800, 1400)
-  expect bench.run(2000) == [
+  expect bench.run(2000, settings) == [
     (124, :pressed(3)),
     (624, :long_press(3)),
     (724, :released(3)),
@@ -51,7 +46,7 @@ test "a blip costs only the held time since the last scan" {
   bench.hold(3, 100, 800)
   bench.fake.release(3, after: 310ms)
   bench.fake.press(3, after: 310.5ms)
-  expect bench.run(2000)
+  expect bench.run(2000, settings)
     == [(124, :pressed(3)), (334, :blip(3)), (632, :long_press(3)), (824, :released(3))]
 }
 
@@ -61,7 +56,7 @@ test "a long press that falls due in the wait before a blip follows it, unless t
   bench.hold(3, 100, until)
   bench.fake.release(3, after: 610ms)
   bench.fake.press(3, after: 610.5ms)
-  expect bench.run(2000, Settings { pins: settings.pins, long_press_time: 500ms })
+  expect bench.run(2000, Settings { ..two_keys, long_press_time: 500ms })
     == if until == 800 {
       [(124, :pressed(3)), (634, :blip(3)), (634, :long_press(3)), (824, :released(3))]
     } else {
@@ -75,7 +70,7 @@ test "with a long poll interval, that can lose a long press" {
   bench.fake.release(3, after: 1000ms)
   bench.fake.press(3, after: 1000.5ms)
   poll_interval = each(30ms, 10s)
-  events = bench.run(2000, Settings { pins: settings.pins, long_press_time: 1s, poll_interval })
+  events = bench.run(2000, Settings { ..two_keys, long_press_time: 1s, poll_interval })
   expect events.any(((_, event)) => event == :long_press(3)) == (poll_interval == 30ms)
 }
 
@@ -92,7 +87,7 @@ fn run_poor_contact(chosen: Settings) -> List<(Int, Event)> {
 }
 
 test "a jammed key with a poor contact gets its long press, and is reported stuck" {
-  plain = run_poor_contact(Settings { pins: settings.pins })
+  plain = run_poor_contact(two_keys)
   expect plain[0] == (124, :pressed(3)) and plain.count(((_, event)) => event == :blip(3)) == 47
   expect plain.has((1044, :blip(3)))
 
@@ -126,7 +121,7 @@ test "a scan gives its presses before its long presses" {
   var bench = Bench()
   bench.hold(3, 100, 700)
   bench.hold(5, 600, 750)
-  expect bench.run(2000) == [
+  expect bench.run(2000, settings) == [
     (124, :pressed(3)),
     (624, :pressed(5)),
     (624, :long_press(3)),
@@ -138,14 +133,14 @@ test "a scan gives its presses before its long presses" {
 test "a poll doesn't go on just because a key is held" {
   var bench = Bench(), scanner = Scanner(settings)
   bench.hold(3, 100, 800)
-  expect bench.poll_until(edit scanner, 101) == [(124, :pressed(3))] and bench.now() == 124
-  expect bench.poll_until(edit scanner, 125) == [] and bench.now() == 154
+  expect bench.run_until(edit scanner, 101) == [(124, :pressed(3))] and bench.now() == 124
+  expect bench.run_until(edit scanner, 125) == [] and bench.now() == 154
 }
 
 test "a scan that's cut short unsettles each key and pauses its held time, and a wait doesn't" {
   var bench = Bench(), scanner = Scanner(settings)
   bench.hold(3, 100, 700)
-  expect bench.poll_until(edit scanner, 150) == [(124, :pressed(3))]
+  expect bench.run_until(edit scanner, 150) == [(124, :pressed(3))]
   is_in_scan = each(false, true)
   with Expander = edit bench {
     // The deadline comes as the scan at 182 reads the levels, or else in the wait before that scan.
@@ -157,7 +152,7 @@ test "a scan that's cut short unsettles each key and pauses its held time, and a
     }
   }
 
-  expect bench.poll_until(edit scanner, 2000)
+  expect bench.run_until(edit scanner, 2000)
     == if is_in_scan {
       [(212, :blip(3)), (212, :blip(5)), (659, :long_press(3)), (724, :released(3))]
     } else {
@@ -188,9 +183,9 @@ test "a key that repeats gets no long press, and each press starts with the dela
 test "nothing repeats once the finger has lifted, even if that interrupt is missed" {
   var bench = Bench(), scanner = Scanner(settings)
   bench.hold(5, 100, 520)
-  expect bench.poll_until(edit scanner, 400) == [(124, :pressed(5)), (424, :repeat(5))]
+  expect bench.run_until(edit scanner, 400) == [(124, :pressed(5)), (424, :repeat(5))]
   bench.fake.miss_interrupts(1)
-  expect bench.poll_until(edit scanner, 2000) == [(546, :released(5))]
+  expect bench.run_until(edit scanner, 2000) == [(546, :released(5))]
   expect bench.scans.has(522) and not bench.scans.has(520)
 }
 
@@ -199,7 +194,7 @@ test "an outage pauses the held time, and nothing repeats on a dead bus" {
   bench.hold(3, 100, 2300)
   bench.hold(5, 100, 1000)
   bench.go_dark(440ms, 2000ms)
-  expect bench.run(3000) == [
+  expect bench.run(3000, settings) == [
     (124, :pressed(3)),
     (124, :pressed(5)),
     (424, :repeat(5)),
@@ -214,14 +209,11 @@ test "an outage pauses the held time, and nothing repeats on a dead bus" {
 data OwnLoop { events: List<(Int, Event)> = [], due: List<Int> = [] }
 
 // Scans only at the given times, with a poll interval of 10 s.
-fn Bench.scan_at(edit self, times: [Int]) -> OwnLoop {
+fn run_own_loop(edit bench: Bench, times: [Int]) -> OwnLoop {
   var scanner = Scanner(Settings { ..settings, poll_interval: 10s }), own = OwnLoop {}
-  start = Clock.monotonic()
-  for time in times {
-    _ = tasks.sleep((time - @now()) * 1ms)
-    events = with Expander = edit self { scanner.scan() }
-    for event in events { own.events.push((@now(), event)) }
-    own.due.push((scanner.next_scan - start).ms())
+  for at in times {
+    for event in bench.scan_at(edit scanner, at) { own.events.push((bench.now(), event)) }
+    own.due.push(bench.time_of(scanner.next_scan))
   }
 
   own
@@ -230,7 +222,7 @@ fn Bench.scan_at(edit self, times: [Int]) -> OwnLoop {
 test "a late scan gives one repeat, and a user's own loop is told when the next is due" {
   var bench = Bench()
   bench.fake.press(5, after: 100ms)
-  own = bench.scan_at([0, 100, 122, 700, 750, 800])
+  own = run_own_loop(edit bench, [0, 100, 122, 700, 750, 800])
   expect own.events == [(124, :pressed(5)), (702, :repeat(5)), (802, :repeat(5))]
   expect own.due == [10_000, 122, 422, 800, 800, 872]
 }
@@ -239,7 +231,7 @@ test "a stuck key stops repeating, and is stuck until its release" {
   var bench = Bench(), scanner = Scanner(settings)
   bench.hold(5, 100, 1500)
   bench.hold(5, 1600, 1980)
-  expect bench.poll_until(edit scanner, 1000) == [
+  expect bench.run_until(edit scanner, 1000) == [
     (124, :pressed(5)),
     (424, :repeat(5)),
     (524, :repeat(5)),
@@ -250,16 +242,16 @@ test "a stuck key stops repeating, and is stuck until its release" {
   ]
 
   expect scanner.is_pressed(5) and scanner.is_stuck(5) and not scanner.is_stuck(3)
-  expect bench.poll_until(edit scanner, 1700) == [(1524, :released(5)), (1624, :pressed(5))]
+  expect bench.run_until(edit scanner, 1700) == [(1524, :released(5)), (1624, :pressed(5))]
   expect scanner.is_pressed(5) and not scanner.is_stuck(5)
-  expect bench.poll_until(edit scanner, 3000) == [(1924, :repeat(5)), (2004, :released(5))]
+  expect bench.run_until(edit scanner, 3000) == [(1924, :repeat(5)), (2004, :released(5))]
 }
 
 test "a stuck report takes the place of a long press or a repeat that's due in the same scan" {
   pin = each(3, 5)
   var bench = Bench()
   bench.fake.press(pin, after: 100ms)
-  own = bench.scan_at([0, 100, 122, 900, 950])
+  own = run_own_loop(edit bench, [0, 100, 122, 900, 950])
   expect own.events == [(124, :pressed(pin)), (902, :stuck(pin))]
   expect own.due[3..] == [10_900, 10_950]
 }
@@ -268,35 +260,30 @@ test "a key stays stuck through an outage, and isn't reported so again" {
   var bench = Bench(), scanner = Scanner(Settings { ..settings, pins: 0b1000, stuck_time: 100ms })
   bench.fake.press(3, after: 100ms)
   bench.go_dark(300ms, 400ms)
-  expect bench.poll_until(edit scanner, 350) == [(124, :pressed(3)), (224, :stuck(3))]
+  expect bench.run_until(edit scanner, 350) == [(124, :pressed(3)), (224, :stuck(3))]
   expect scanner.is_stuck(3)
-  expect bench.poll_until(edit scanner, 2000) == [(432, :blip(3))] and scanner.is_stuck(3)
-}
-
-// The pin changes every 15 ms for 495 ms, and is left high.
-fn Bench.chatter(edit self, pin: Pin, from: Int) {
-  for low in from..from + 495 by 30 { @hold(pin, low, low + 15) }
+  expect bench.run_until(edit scanner, 2000) == [(432, :blip(3))] and scanner.is_stuck(3)
 }
 
 test "a key is reported chattering once until it settles, and holds up no other" {
   var bench = Bench(), scanner = Scanner(settings)
-  bench.chatter(3, from: 100)
+  bench.rattle(3, 100, 595, step: 15)
   bench.hold(5, 150, 520)
-  bench.chatter(3, from: 1000)
-  expect bench.poll_until(edit scanner, 500)
+  bench.rattle(3, 1000, 1495, step: 15)
+  expect bench.run_until(edit scanner, 500)
     == [(174, :pressed(5)), (312, :chattering(3)), (474, :repeat(5))]
   expect scanner.is_chattering(3) and not scanner.is_chattering(5)
-  expect bench.poll_until(edit scanner, 700) == [(544, :released(5)), (619, :blip(3))]
+  expect bench.run_until(edit scanner, 700) == [(544, :released(5)), (619, :blip(3))]
   expect not scanner.is_chattering(3)
-  expect bench.poll_until(edit scanner, 2000) == [(1212, :chattering(3)), (1519, :blip(3))]
+  expect bench.run_until(edit scanner, 2000) == [(1212, :chattering(3)), (1519, :blip(3))]
 }
 
 test "no extra scan is made for chatter" {
   var watched = Bench()
-  watched.chatter(3, from: 100)
-  expect watched.run(1000) == [(312, :chattering(3)), (619, :blip(3))]
+  watched.rattle(3, 100, 595, step: 15)
+  expect watched.run(1000, settings) == [(312, :chattering(3)), (619, :blip(3))]
   var unwatched = Bench()
-  unwatched.chatter(3, from: 100)
+  unwatched.rattle(3, 100, 595, step: 15)
   expect unwatched.run(1000, Settings { ..settings, chatter_time: none }) == [(619, :blip(3))]
   expect watched.scans == unwatched.scans
 }
@@ -305,9 +292,10 @@ test "two ordinary edges look like chatter to a caller who leaves the chatter ti
   var bench = Bench()
   bench.hold(3, 100, 200)
   if each(false, true) {
-    expect bench.scan_at([0, 100, 299, 321]).events == [(323, :blip(3))]
+    expect run_own_loop(edit bench, [0, 100, 299, 321]).events == [(323, :blip(3))]
   } else {
-    expect bench.scan_at([0, 100, 300, 322]).events == [(302, :chattering(3)), (324, :blip(3))]
+    expect run_own_loop(edit bench, [0, 100, 300, 322]).events
+      == [(302, :chattering(3)), (324, :blip(3))]
   }
 }
 
@@ -317,12 +305,12 @@ test "a bus that keeps failing makes no still key chattering, however long it's 
 
   // Each gap has room for several scans, but not for the debounce time.
   for from in 50..3000 by 120 { bench.go_dark(from * 1ms, (from + 40) * 1ms) }
-  expect bench.poll_until(edit scanner, 3200).map(((_, event)) => event) == [:pressed(3), :blip(5)]
+  expect without_times(bench.run_until(edit scanner, 3200)) == [:pressed(3), :blip(5)]
 }
 
 test "an outage pauses the unsettled time, and doesn't start it again" {
   var bench = Bench()
-  bench.chatter(3, from: 100)
+  bench.rattle(3, 100, 595, step: 15)
 
   // The scans from 100 to 190 count, and those from 300 on.
   bench.go_dark(205.5ms, 300ms)
@@ -333,7 +321,7 @@ test "an outage pauses the unsettled time, and doesn't start it again" {
 test "sixteen keys' timed events come in the order of their pins, and not of their presses" {
   var bench = Bench(), scanner = Scanner(Settings { ..settings, pins: 0xffff, stuck_time: 1s })
   for pin in 0..16 { bench.fake.press(pin, after: (15 - pin) * 3ms) }
-  expect bench.poll_until(edit scanner, 100).size == 16
+  expect bench.run_until(edit scanner, 100).size == 16
   _ = tasks.sleep(500ms)
   expect (with Expander = edit bench { scanner.scan() })
     == List.filled_by(16, pin => if pin == 5 { Event.repeat(5) } else { Event.long_press(pin) })
