@@ -1,5 +1,6 @@
 import sim
 import tasks
+import ./tests/faults { Fault, FaultyBus }
 
 with keyscan
 
@@ -473,52 +474,10 @@ test "an interrupt starts a scan before the retry is due" {
   expect scanner.timeline(1ms) == [(22ms, :pressed(0))]
 }
 
-type Transfer = mask | capture | levels
-type Mishap = failed | malformed | timed_out | canceled
-
-// A bus on which one of the transfers may go wrong. The others reach the fake. Stet turns a
-// provider's `:canceled` into `:timed_out` unless the task was canceled, so a test has to use
-// `answer_next` to be sure of a cancel.
-type FaultyBus { fault: (Transfer, Mishap)? }
-
-FaultyBus is Expander {
-  forward wait_for_interrupt
-
-  fn read_levels(self) -> Expander.read_levels {
-    some((:levels, mishap)) = @fault else return Expander.read_levels()
-    match mishap {
-      :failed => :failed
-      :malformed => :malformed
-      :timed_out => :timed_out
-      :canceled => :canceled
-    }
-  }
-
-  fn read_capture(self) -> Expander.read_capture {
-    some((:capture, mishap)) = @fault else return Expander.read_capture()
-    match mishap {
-      :failed => :failed
-      :malformed => :malformed
-      :timed_out => :timed_out
-      :canceled => :canceled
-    }
-  }
-
-  fn write_interrupt_mask(self, pins: u16) -> Expander.write_interrupt_mask {
-    some((:mask, mishap)) = @fault else return Expander.write_interrupt_mask(pins)
-    match mishap {
-      :failed => :failed
-      :malformed => :malformed
-      :timed_out => :timed_out
-      :canceled => :canceled
-    }
-  }
-}
-
 type Millis = Int where 0 <= it <= 700
 
 // A scan that's made `pause` after the one before, whether or not it's due.
-data Attempt { pause: Millis, fault: (Transfer, Mishap)? }
+data Attempt { pause: Millis, fault: Fault? }
 
 test "each failure in a row doubles the time to the next scan, from 5 ms to the poll interval" (
   attempts: List<Attempt>,
@@ -564,8 +523,7 @@ test "a scan writes the mask just if it's the first, follows a failure, or the m
       _ = scanner.scan() catch _ { written = none }
     }
 
-    expect Expander.interrupt_mask
-      == if is_due and fault is not some((:mask, _)) { 0xffff } else { 0 }
+    expect Expander.interrupt_mask == if is_due and fault?.transfer != :mask { 0xffff } else { 0 }
   }
 }
 

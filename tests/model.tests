@@ -5,7 +5,7 @@
 
 import keyscan { Event, Expander, Pin, Repeat, Scanner, Settings }
 import sim
-import tasks
+import ./faults { Fault, FaultyBus, Transfer, pass_time }
 
 // Times are a few ticks of some round length, so that they often tie.
 type Ticks = Int where 1 <= it <= 12
@@ -41,46 +41,13 @@ fn Setup.settings(self) -> Settings {
   settings
 }
 
-// The simulator moves its clock on after a few thousand sleeps of no length, which would put two
-// runs out of step.
-fn pass_time(time: Duration) {
-  if time > 0s { _ = tasks.sleep(time) }
-}
+// What the expander holds for one scan.
+data Registers { edges: u16, levels: u16 }
 
-type Transfer = mask | capture | levels
-data Fault { transfer: Transfer, is_cancel: Bool }
-
-// Gives one scan its answers, each after `transfer_time`, and lists the transfers that it makes.
-type Bus {
-  edges: u16,
-  levels: u16,
-  fault: Fault?,
-  transfer_time: Duration,
-  transfers: List<Transfer> = [],
-}
-
-fn Bus.transfer(edit self, transfer: Transfer) -> Fault? {
-  pass_time(@transfer_time)
-  @transfers.push(transfer)
-  if @fault?.transfer == transfer { @fault } else { none }
-}
-
-Bus is Expander {
-  fn read_levels(edit self) -> Expander.read_levels {
-    fault = @transfer(:levels) else return :value(@levels)
-    if fault.is_cancel { :canceled } else { :failed }
-  }
-
-  fn read_capture(edit self) -> Expander.read_capture {
-    fault = @transfer(:capture) else return :value(@edges)
-    if fault.is_cancel { :canceled } else { :failed }
-  }
-
-  fn write_interrupt_mask(edit self, _pins: u16) -> Expander.write_interrupt_mask {
-    fault = @transfer(:mask) else return :done
-    if fault.is_cancel { :canceled } else { :failed }
-  }
-
+Registers is Expander {
+  fn read_levels(self) -> Expander.read_levels { :value(@levels) }
+  fn read_capture(self) -> Expander.read_capture { :value(@edges) }
+  fn write_interrupt_mask(self, _pins: u16) -> Expander.write_interrupt_mask { :done }
   fn wait_for_interrupt(self, _limit: Duration) -> Expander.wait_for_interrupt { :no_interrupt }
 }
 
@@ -88,7 +55,8 @@ Bus is Expander {
 data Scan {
   switched: List<Pin>,  // The keys that were turned off or on just before it.
   began: Duration,
-  bus: Bus,
+  registers: Registers,
+  transfers: List<Transfer>,
   events: List<Event>?,
   next_due: Duration,
   stuck: List<Pin>,
@@ -201,7 +169,7 @@ fn Model.coming(self) -> List<(Event, Duration)> {
 
 // Records a scan that had the timed events turned off, and returns the one that it should add.
 fn Model.add(edit self, scan: Scan) -> Event? {
-  Scan { began, bus, events: plain, .. } = scan
+  Scan { began, registers, transfers, events: plain, .. } = scan
   for pin in scan.switched {
     if pin == @pin { @switch(began) }
   }
@@ -214,8 +182,8 @@ fn Model.add(edit self, scan: Scan) -> Event? {
   }
 
   was_owed = replace(edit @is_owed, false)
-  has_edge = bus.transfers.has(:capture) and (bus.edges >> @pin) % 2 == 1
-  level = (bus.levels >> @pin) % 2 == 1
+  has_edge = transfers.has(:capture) and (registers.edges >> @pin) % 2 == 1
+  level = (registers.levels >> @pin) % 2 == 1
   has_moved = plain is not none and (has_edge or @level == not level)
   is_counted = was_owed or plain is none
 
@@ -280,21 +248,23 @@ fn play(settings: Settings, pins: [Pin], steps: [Step], switches: [Switch] = [])
         .map(each => pins[if each.is_second { 1 } else { 0 }])
       for pin in switched { scanner.set_keys_on(scanner.keys_on() ^ u16(1 << pin)) }
       began = Clock.monotonic() - start
-      var bus = Bus {
-        edges: replace(edit edges, 0),
-        levels,
+      registers = Registers { edges: replace(edit edges, 0), levels }
+      var bus = FaultyBus {
         fault: fault.take(),
         transfer_time: if step.is_slow { 5ms } else { 0ms },
       }
 
-      events = with Expander = edit bus {
-        some(scanner.scan()) catch _ { none }
+      events = with Expander = registers {
+        with Expander = edit bus {
+          some(scanner.scan()) catch _ { none }
+        }
       }
 
       scans.push(Scan {
         switched,
         began,
-        bus,
+        registers,
+        transfers: bus.transfers,
         events,
         next_due: scanner.next_scan - start,
         stuck: pins.filter(pin => scanner.is_stuck(pin)),
