@@ -1,9 +1,12 @@
-// Polls and scans that have a deadline. Times are in ms from the first of them, pins 3 and 5 have
-// keys, and each transfer takes 1 ms unless a test says otherwise.
+// Polls and scans that have a deadline. On a Bench, times are in ms from the first of them, pins 3
+// and 5 have keys, and each transfer takes 1 ms unless a test says otherwise.
 
-import keyscan { Event, Expander, Scanner, Settings }
+import keyscan { Event, Expander, Scanner, Settings, poll_for }
 import tasks
 import ./bench { Bench, two_keys, without_times }
+import ./helpers { poll_once, running_scanner }
+
+with keyscan
 
 test "a held key is pressed and released, though each poll has a deadline" {
   var bench = Bench(), scanner = Scanner(two_keys)
@@ -161,4 +164,37 @@ test "so is a tap of a key that was turned on in that outage, after the last sca
   scanner.set_keys_on(two_keys.pins)
   expect bench.run_until(edit scanner, 1000, :scans_within(20))
     == [(625, :blip(3)), (625, :blip(5))]
+}
+
+test "a deadline at any point of a poll ends it, and loses no press" {
+  var scanner = running_scanner(Settings { pins: 1 }), events = List<Event>()
+  Expander.transfer_time = 2ms
+  Expander.press(0, after: 5ms)
+  expect tasks.limit_waits(each(1..60) * 1ms, () => {
+    loop { scanner.poll(event => events.push(event)) }
+  }) fails :timed_out
+
+  events.append(poll_for(edit scanner, 200ms))
+  expect events.filter(event => event is not :blip(_)) == [:pressed(0)]
+}
+
+// A board whose wait ends at the deadline as if nothing were wrong. On a real clock, any can.
+type QuietLine {}
+
+QuietLine is Expander {
+  forward read_levels, read_capture, write_interrupt_mask
+
+  fn wait_for_interrupt(self, limit: Duration) -> Expander.wait_for_interrupt {
+    _ = tasks.sleep(limit)
+    :no_interrupt
+  }
+}
+
+test "a scan that's put off because its wait ended at the deadline isn't taken to be canceled" {
+  var scanner = running_scanner()
+  with Expander = QuietLine {} {
+    expect tasks.limit_waits(10ms, () => poll_once(edit scanner)) fails :timed_out
+  }
+
+  expect poll_for(edit scanner, 100ms) == []
 }

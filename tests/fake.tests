@@ -332,3 +332,14 @@ test "a long script is quick to write and to play, in whatever order it's given"
     _ = tasks.sleep(1001 * 2ms)
   }
 }
+
+test "the fake latches a change until the capture is read" {
+  sim.set_max_delay(0ms)
+  Expander.tap(2, after: 1ms, hold: 1ms)
+  Expander.press(5, after: 1ms)
+  expect Expander.read_capture() == :value(0)
+  _ = tasks.sleep(10ms)
+  expect Expander.read_levels() == :value(0xffdf)
+  expect Expander.read_capture() == :value(0b10_0100)
+  expect Expander.read_capture() == :value(0)
+}

@@ -1,8 +1,11 @@
-// Turning keys off and on, to the millisecond. Times are in ms from the first poll, pins 3 and 5
-// have keys, and each transfer takes 1 ms. So a write of the mask lands 1 ms after it begins.
+// Turning keys off and on. On a Bench, times are in ms from the first poll, pins 3 and 5 have keys,
+// and each transfer takes 1 ms. So a write of the mask lands 1 ms after it begins.
 
-import keyscan { Event, Pin, PositiveTime, Repeat, Scanner, Settings }
+import keyscan { Event, Expander, PositiveTime, Repeat, Scanner, Settings, poll_for }
 import ./bench { Bench, two_keys, without_times }
+import ./helpers { all_pins, running_scanner }
+
+with keyscan
 
 const key_3: u16 = 1 << 3
 const key_5: u16 = 1 << 5
@@ -221,7 +224,6 @@ test "a jammed key is still stuck after it's turned off and on, and doesn't repe
 test "any of sixteen keys can be turned off and on, and the others are still heard" {
   var bench = Bench(), scanner = Scanner()
   off = each(0..16)
-  all_pins: List<Pin> = List.filled_by(16, pin => Pin(pin))
   for pin in all_pins { bench.hold(pin, 100, 400) }
   scanner.set_keys_on(~u16(1 << off))
   expect without_times(bench.run_until(edit scanner, 200))
@@ -241,4 +243,18 @@ test "a key that's turned off and on before every poll doesn't hold up another" 
   }
 
   expect events == [:pressed(5), :long_press(5), :released(5)]
+}
+
+test "a canceled scan begins an outage, or carries one on, for a key that's then turned on" {
+  var scanner = running_scanner(Settings { pins: 1 })
+  scanner.set_keys_on(0)
+  if each(false, true) {
+    Expander.fail_transfers()
+    expect scanner.scan() fails :bus_failed
+  }
+
+  Expander.read_capture.answer_next(:canceled)
+  expect scanner.scan() fails :canceled
+  scanner.set_keys_on(1)
+  expect poll_for(edit scanner, 100ms) == [:blip(0)]
 }
