@@ -17,7 +17,7 @@ test "a held key is pressed and released, though each poll has a deadline" {
   expect events[0].0 <= 180 and events[1].0 <= 2180
 }
 
-test "so is an 80 ms tap, whenever it comes, with any deadline longer than three transfers" {
+test "an 80 ms tap is heard whenever it comes, with any deadline longer than three transfers" {
   transfer_time = each(1, 2)
   deadline = each(3 * transfer_time + 1..=50)
   for from in 100..160 {
@@ -154,7 +154,7 @@ test "a tap in an outage is a blip, though a deadline hid the failures" {
     == [(625, :blip(3)), (625, :blip(5))]
 }
 
-test "so is a tap of a key that was turned on in that outage, after the last scan that met it" {
+test "a tap is a blip if its key was turned on late in an outage whose failures a deadline hid" {
   var bench = Bench(), scanner = Scanner(two_keys)
   bench.hang_time = 25ms
   bench.hold(3, 592, 598)

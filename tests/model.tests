@@ -305,7 +305,7 @@ test "the timed events agree with a model, and change no other event or transfer
   expect_model(setup, steps)
 }
 
-test "they still agree while keys are turned off and on" (
+test "the timed events agree with a model while keys are turned off and on" (
   setup: Setup,
   steps: List<Step>,
   switches: List<Switch>,
@@ -338,7 +338,7 @@ test "turning one key off and on changes none of another's events" (
     == events_of(pins[0], play(setup.settings(), pins, even))
 }
 
-test "they agree over many scans that take no time" {
+test "the timed events agree with a model over many scans that take no time" {
   setup = Setup {
     first_pin: 0,
     debounce: 1,

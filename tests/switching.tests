@@ -161,7 +161,7 @@ test "a short tap isn't a long press because its key was turned off in an earlie
     == [(124, :pressed(3)), (30_031, :blip(3)), (30_224, :released(3))]
 }
 
-test "a long hold then is, unless the earlier press had its long press" {
+test "a long hold of a key that was turned off in a press is a long press, unless that had one" {
   expect run_second_touch(30_800, 500ms)
     == [(124, :pressed(3)), (30_031, :blip(3)), (30_508, :long_press(3)), (30_824, :released(3))]
   expect run_second_touch(30_800, 300ms)

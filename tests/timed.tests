@@ -64,7 +64,7 @@ test "a long press that falls due in the wait before a blip follows it, unless t
     }
 }
 
-test "with a long poll interval, that can lose a long press" {
+test "with a long poll interval, one glitch can lose a long press" {
   var bench = Bench()
   bench.hold(3, 100, 1600)
   bench.fake.release(3, after: 1000ms)
@@ -353,6 +353,6 @@ test "the shortest times give one event in a scan, and the longest give none" {
     ]
 }
 
-test "the times have to be positive" {
+test "the timed events' settings have to be positive" {
   expect PositiveTime.of(each(0s, -1us)) is none and PositiveTime.of(1us) is not none
 }

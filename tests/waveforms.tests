@@ -313,11 +313,14 @@ fn Run.expect_rules(self) {
   }
 }
 
-test "the rules hold for any waveform and any faults" (script: Script, faults: List<Fault>) {
+test "no edge is lost and no press is false, for any waveform and any faults" (
+  script: Script,
+  faults: List<Fault>,
+) {
   play(script, faults).expect_rules()
 }
 
-test "the rules hold however uneven the transfers are" (
+test "no edge is lost and no press is false, however uneven the transfers are" (
   script: Script,
   faults: List<Fault>,
   stalls: List<Millis>,
@@ -325,7 +328,7 @@ test "the rules hold however uneven the transfers are" (
   play(script, faults, stalls).expect_rules()
 }
 
-test "the rules hold however keys are turned off and on" (
+test "no edge is lost and no press is false, however keys are turned off and on" (
   script: Script,
   faults: List<Fault>,
   stalls: List<Millis>,
@@ -364,7 +367,7 @@ test "a level that holds long enough is reported in time" (script: Script, has_i
   expect_in_time(script, has_interrupts)
 }
 
-test "so it is if each poll has a deadline longer than three transfers, and none is cut short" (
+test "a level is reported in time, with no transfer cut short, under deadlines over three transfers" (
   script: Script,
   has_interrupts: Bool,
   spare_times: List<Millis>,
@@ -436,7 +439,7 @@ fn Run.expect_timed_rules(take self, times: Times) {
   run.expect_rules()
 }
 
-test "a timed event is true of the pin, and the other rules still hold" (
+test "a timed event is true of the pin, and loses no edge and makes no false press" (
   script: Script,
   faults: List<Fault>,
   stalls: List<Millis>,
@@ -445,7 +448,7 @@ test "a timed event is true of the pin, and the other rules still hold" (
   play(script, faults, stalls, timed: times.settings()).expect_timed_rules(times)
 }
 
-test "a timed event is still true of the pin when keys are turned off and on" (
+test "a timed event is true of the pin when keys are turned off and on" (
   script: Script,
   faults: List<Fault>,
   times: Times,
