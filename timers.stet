@@ -121,15 +121,13 @@ fn Timer.step(self, change: Change, pin: Pin, timing: Timing) -> Tick {
 
   var hold = if now.is_pressed { @hold } else { Hold {} }
   if now.is_pressed and change.has_stayed_down() { hold.time += elapsed }
-  var unrest = if now.pending is not none { @unrest } else { Unrest {} }
-  event = if is_pressed_and_settled(now) {
-    hold.give(pin, timing)
-  } else if was.pending is not none and now.pending is not none {
-    unrest.grow(change, pin, timing)
-  } else {
-    none
+  if now.pending is none {
+    event = if is_pressed_and_settled(now) { hold.give(pin, timing) } else { none }
+    return Tick { timer: Timer { hold }, event }
   }
 
+  var unrest = @unrest
+  event = if was.pending is not none { unrest.grow(change, pin, timing) } else { none }
   Tick { timer: Timer { hold, unrest }, event }
 }
 
